@@ -1,0 +1,63 @@
+// How many voters have to agree, in the fast round and in a classic one.
+
+pub type Quorums { pub readonly voters: Size, pub readonly fast: Size, pub readonly classic: Size }
+  claim @fast <= @voters and @classic <= @voters
+  claim 2 * @fast + @classic > 2 * @voters
+  claim 2 * @classic > @voters
+
+pub table Refusal | reason: Str {
+  too_large       | "a quorum can't have more voters than there are"
+  no_shared_voter | "two fast quorums and a classic quorum might share no voter"
+  no_majority     | "two classic quorums might share no voter"
+}
+
+pub fn Quorums.new(voters: Size, fast: Size, classic: Size) -> Quorums {
+  claim succeeds
+    == (max(fast, classic) <= voters and 2 * fast + classic > 2 * voters and 2 * classic > voters)
+  claim if succeeds {
+    (result.voters, result.fast, result.classic) == (voters, fast, classic)
+  }
+
+  if fast > voters or classic > voters { fail Refusal.too_large }
+
+  // Each fast quorum leaves some voters out, and a classic quorum mustn't fit among those.
+  if classic <= 2 * (voters - fast) { fail Refusal.no_shared_voter }
+  if classic < majority(voters) { fail Refusal.no_majority }
+  Quorums { voters, fast, classic }
+}
+
+// A majority for classic rounds, and the smallest fast quorum that's safe beside it.
+pub fn Quorums.usual(voters: Size) -> Quorums {
+  require voters > 0
+  claim result.voters == voters
+
+  classic = majority(voters)
+  Quorums { voters, fast: voters - (classic - 1) / 2, classic }
+}
+
+fn majority(voters: Size) -> Size { voters / 2 + 1 }
+
+// How many of the voters are in a group.
+pub spec fn Quorums.count(self, is_member: fn(Int) -> Bool) -> Int {
+  range_list(0, @voters).count(is_member)
+}
+
+// The sizes do what they're for, whichever voters make up the three quorums.
+pub proof fn share_a_voter(
+  quorums: Quorums,
+  in_fast: fn(Int) -> Bool,
+  in_other_fast: fn(Int) -> Bool,
+  in_classic: fn(Int) -> Bool,
+) {
+  require quorums.count(in_fast) >= quorums.fast, quorums.count(in_other_fast) >= quorums.fast
+  require quorums.count(in_classic) >= quorums.classic
+  claim any id in 0..quorums.voters { in_fast(id) and in_other_fast(id) and in_classic(id) }
+
+  ids = range_list(0, quorums.voters)
+  count_both(ids, in_fast, in_other_fast)
+  counts_overlap(ids, id => in_fast(id) and in_other_fast(id), in_classic)
+}
+
+proof fn count_both(ids: [Int], f: fn(Int) -> Bool, g: fn(Int) -> Bool) {
+  claim ids.count(id => f(id) and g(id)) >= ids.count(f) + ids.count(g) - ids.size
+}
