@@ -37,27 +37,24 @@ pub fn Quorums.usual(voters: Size) -> Quorums {
 
 fn majority(voters: Size) -> Size { voters / 2 + 1 }
 
-// How many of the voters are in a group.
-pub spec fn Quorums.count(self, is_member: fn(Int) -> Bool) -> Int {
-  range_list(0, @voters).count(is_member)
-}
-
 // The sizes do what they're for, whichever voters make up the three quorums.
-pub proof fn share_a_voter(
+pub proof fn share_a_voter<T: Exact>(
   quorums: Quorums,
-  in_fast: fn(Int) -> Bool,
-  in_other_fast: fn(Int) -> Bool,
-  in_classic: fn(Int) -> Bool,
+  voters: [T],
+  in_fast: fn(T) -> Bool,
+  in_other_fast: fn(T) -> Bool,
+  in_classic: fn(T) -> Bool,
 ) {
-  require quorums.count(in_fast) >= quorums.fast, quorums.count(in_other_fast) >= quorums.fast
-  require quorums.count(in_classic) >= quorums.classic
-  claim any id in 0..quorums.voters { in_fast(id) and in_other_fast(id) and in_classic(id) }
+  require voters.size == quorums.voters, voters.count(in_classic) >= quorums.classic
+  require voters.count(in_fast) >= quorums.fast, voters.count(in_other_fast) >= quorums.fast
+  claim any voter in voters {
+    in_fast(voter) and in_other_fast(voter) and in_classic(voter)
+  }
 
-  ids = range_list(0, quorums.voters)
-  count_both(ids, in_fast, in_other_fast)
-  counts_overlap(ids, id => in_fast(id) and in_other_fast(id), in_classic)
+  count_both(voters, in_fast, in_other_fast)
+  counts_overlap(voters, voter => in_fast(voter) and in_other_fast(voter), in_classic)
 }
 
-proof fn count_both(ids: [Int], f: fn(Int) -> Bool, g: fn(Int) -> Bool) {
-  claim ids.count(id => f(id) and g(id)) >= ids.count(f) + ids.count(g) - ids.size
+proof fn count_both<T: Exact>(items: [T], f: fn(T) -> Bool, g: fn(T) -> Bool) {
+  claim items.count(item => f(item) and g(item)) >= items.count(f) + items.count(g) - items.size
 }

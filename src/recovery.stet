@@ -1,0 +1,109 @@
+// Works out which value might already have won a slot, from what some of its voters report.
+import ./messages { Report, Round, Value, Vote, fast_round, fast_vote }
+import ./quorums { Quorums, share_a_voter }
+
+pub data Choice { value: Value, reason: Reason }
+
+pub type Reason =
+  | earlier_recovery(Round)  // the latest classic round that anyone voted in had this value
+  | could_have_won           // this value might have had a fast quorum
+  | free                     // nothing can have been decided
+
+// The most votes that a value can have in the fast round: any silent voter may have voted for it.
+pub fn best_case(reports: [Report], value: Value) -> Int {
+  reports.count(report => report == :silent or report == :voted(fast_vote(value)))
+}
+
+// Returns a value that was reported and might have a fast quorum, if there is one.
+pub fn possible_winner(quorums: Quorums, reports: [Report]) -> Value? {
+  claim if result is some(value) {
+    reports.has(:voted(fast_vote(value))) and best_case(reports, value) >= quorums.fast
+  } else {
+    every value: Value {
+      if reports.has(:voted(fast_vote(value))) { best_case(reports, value) < quorums.fast }
+    }
+  }
+
+  for report in reports {
+    :voted(vote) = report else continue
+    if vote.round == fast_round and best_case(reports, vote.value) >= quorums.fast {
+      return vote.value
+    }
+  }
+
+  none
+}
+
+// Picks the value for a classic round. `fallback` is only used if no voter reports a vote.
+pub fn choose(quorums: Quorums, reports: [Report], fallback: Value) -> Choice {
+  proved require reports.size == quorums.voters
+  proved require reports.count(report => report != :silent) >= quorums.classic
+
+  // A classic round has already kept whatever had to be kept, so the latest one is followed.
+  // Until there's been one, any value that could have won the fast round is the one chosen.
+  claim if latest_vote(reports) is some(latest) and latest.round != fast_round {
+    result == Choice { value: latest.value, reason: :earlier_recovery(latest.round) }
+  } else {
+    every value: Value {
+      (best_case(reports, value) >= quorums.fast)
+        == (result == Choice { value, reason: :could_have_won })
+    }
+  }
+
+  // No value is made up.
+  claim result.value == fallback
+    or any report in reports { report is :voted(vote) and vote.value == result.value }
+
+  prove every value: Value {
+    if best_case(reports, value) >= quorums.fast { possible_winner(quorums, reports) == value }
+  } by {
+    only_possible_winner(quorums, reports, value)
+  }
+
+  if latest_vote(reports) is some(latest) and latest.round != fast_round {
+    return Choice { value: latest.value, reason: :earlier_recovery(latest.round) }
+  }
+
+  if possible_winner(quorums, reports) is some(value) {
+    return Choice { value, reason: :could_have_won }
+  }
+
+  Choice { value: most_voted(reports) else fallback, reason: :free }
+}
+
+pub fn latest_vote(reports: [Report]) -> Vote? {
+  claim if result is some(latest) { reports.has(:voted(latest)) }
+  claim every report in reports {
+    if report is :voted(vote) { result is some(latest) and vote.round <= latest.round }
+  }
+
+  votes(reports).max_by(vote => vote.round)
+}
+
+// A tie goes to the value of the first voter in the list.
+fn most_voted(reports: [Report]) -> Value? {
+  votes(reports).min_by(vote => -reports.count(report => report == :voted(vote)))?.value
+}
+
+fn votes(reports: [Report]) -> List<Vote> {
+  claim every vote: Vote { result.has(vote) == reports.has(:voted(vote)) }
+
+  reports.filter_map(report => if report is :voted(vote) { some(vote) } else { none })
+}
+
+// Once a classic quorum has reported, only one value can have won, and someone has reported it.
+proof fn only_possible_winner(quorums: Quorums, reports: [Report], value: Value) {
+  require reports.size == quorums.voters
+  require reports.count(report => report != :silent) >= quorums.classic
+  require best_case(reports, value) >= quorums.fast
+  claim possible_winner(quorums, reports) == value
+
+  other = possible_winner(quorums, reports) else value
+  share_a_voter(
+    quorums,
+    reports,
+    report => report == :silent or report == :voted(fast_vote(value)),
+    report => report == :silent or report == :voted(fast_vote(other)),
+    report => report != :silent,
+  )
+}
