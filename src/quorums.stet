@@ -1,4 +1,5 @@
 // How many voters have to agree, in the fast round and in a classic one.
+import ./messages { Round, fast_round }
 
 pub type Quorums { pub readonly voters: Size, pub readonly fast: Size, pub readonly classic: Size }
   claim @fast <= @voters and @classic <= @voters
@@ -33,6 +34,10 @@ pub fn Quorums.usual(voters: Size) -> Quorums {
 
   classic = majority(voters)
   Quorums { voters, fast: voters - (classic - 1) / 2, classic }
+}
+
+pub fn Quorums.needed_in(self, round: Round) -> Size {
+  if round == fast_round { @fast } else { @classic }
 }
 
 fn majority(voters: Size) -> Size { voters / 2 + 1 }
