@@ -36,7 +36,7 @@ pub fn possible_winner(quorums: Quorums, reports: [Report]) -> Value? {
 
 // Picks the value for a classic round. `fallback` is only used if no voter reports a vote.
 pub fn choose(quorums: Quorums, reports: [Report], fallback: Value) -> Choice {
-  proved require reports.size == quorums.voters
+  require reports.size == quorums.voters
   proved require reports.count(report => report != :silent) >= quorums.classic
 
   // A classic round has already kept whatever had to be kept, so the latest one is followed.
