@@ -1,0 +1,59 @@
+import random
+import ./messages { fast_vote }
+
+// Delivers a message to these voters, and their replies to the coordinator.
+fn Slot.ask(edit self, voters: [VoterId], message: Message) {
+  for id in voters {
+    if @deliver(message, :voter(id)) is some(reply) { _ = @deliver(reply.message, :coordinator) }
+  }
+}
+
+test "a fast win that the coordinator never saw survives recovery and a restart" {
+  var slot = Slot(Quorums.usual(5), each(RecoveryMode.all), 0)
+  slot.propose(7)
+  slot.propose(8)
+  for id, value in [8, 7, 7, 7, 7] { _ = slot.deliver(:propose(value), :voter(id)) }
+  expect slot.decision() == fast_vote(7)
+
+  for round in 1..=2 {
+    _ = slot.deliver(:propose(8), :coordinator)
+    slot.ask([0, 1, 2], :prepare(round))
+    slot.ask([2, 3, 4], :accept(Vote { round, value: 7 }))
+    expect slot.coordinator.learner.decision == Vote { round, value: 7 }
+    slot.restart_coordinator()
+  }
+}
+
+test "a reply says whether it has been sent before" {
+  var slot = Slot(Quorums.usual(3), :classic, 0)
+  slot.propose(7)
+  expect slot.deliver(:propose(7), :voter(0))?.is_repeat == false
+  expect slot.deliver(:propose(7), :voter(0))?.is_repeat == true
+  expect slot.decision() is none
+}
+
+test "all agree, however messages are reordered, repeated and lost" (
+  seed: u32,
+  mode: RecoveryMode,
+) {
+  var rng = random.new(seed)
+  var slot = Slot(Quorums.usual(rng.between(1, 5)), mode, 2)
+  nodes =
+    List.filled_by(slot.voters.size, id => Node.voter(id)) + [:client(0), :client(1), :coordinator]
+  for value in 0..3 { slot.propose(value) }
+  for _ in 0..2000 {
+    if rng.below(200) == 0 { slot.restart_coordinator() }
+    message = slot.sent.key_at(rng.below(slot.sent.size))
+    _ = slot.deliver(message, nodes[rng.below(nodes.size)])
+  }
+
+  winner = slot.decision()?.value
+  for vote in slot.votes() {
+    needed = if vote.round == 0 { slot.quorums.fast } else { slot.quorums.classic }
+    if slot.voters_for(vote).size >= needed { expect winner == vote.value }
+  }
+
+  for client in slot.clients {
+    if client.decision is some(vote) { expect winner == vote.value }
+  }
+}
