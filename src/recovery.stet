@@ -34,21 +34,42 @@ pub fn possible_winner(quorums: Quorums, reports: [Report]) -> Value? {
   none
 }
 
+// Too few voters have said otherwise to rule out a fast quorum for this value.
+pub spec fn could_have_won(quorums: Quorums, reports: [Report], value: Value) -> Bool {
+  reports.count(report => report == :silent or report == :voted(fast_vote(value))) >= quorums.fast
+}
+
+pub spec fn all_are_fast(reports: [Report]) -> Bool {
+  every report in reports {
+    if report is :voted(vote) { vote.round == fast_round }
+  }
+}
+
+pub spec fn is_latest(reports: [Report], latest: Vote) -> Bool {
+  reports.has(:voted(latest)) and every report in reports {
+    if report is :voted(vote) { vote.round <= latest.round }
+  }
+}
+
+// A classic round has already kept whatever had to be kept, so the latest one is followed. Until
+// there's been one, any value that could have won the fast round has to be the one chosen.
+pub spec fn is_right(quorums: Quorums, reports: [Report], choice: Choice) -> Bool {
+  if choice.reason is :earlier_recovery(round) {
+    round != fast_round and is_latest(reports, Vote { round, value: choice.value })
+  } else {
+    all_are_fast(reports) and every value: Value {
+      could_have_won(quorums, reports, value)
+        == (choice == Choice { value, reason: :could_have_won })
+    }
+  }
+}
+
 // Picks the value for a classic round. `fallback` is only used if no voter reports a vote.
 pub fn choose(quorums: Quorums, reports: [Report], fallback: Value) -> Choice {
   require reports.size == quorums.voters
   proved require reports.count(report => report != :silent) >= quorums.classic
 
-  // A classic round has already kept whatever had to be kept, so the latest one is followed.
-  // Until there's been one, any value that could have won the fast round is the one chosen.
-  claim if latest_vote(reports) is some(latest) and latest.round != fast_round {
-    result == Choice { value: latest.value, reason: :earlier_recovery(latest.round) }
-  } else {
-    every value: Value {
-      (best_case(reports, value) >= quorums.fast)
-        == (result == Choice { value, reason: :could_have_won })
-    }
-  }
+  claim is_right(quorums, reports, result)
 
   // No value is made up.
   claim result.value == fallback
@@ -71,7 +92,7 @@ pub fn choose(quorums: Quorums, reports: [Report], fallback: Value) -> Choice {
   Choice { value: most_voted(reports) else fallback, reason: :free }
 }
 
-pub fn latest_vote(reports: [Report]) -> Vote? {
+fn latest_vote(reports: [Report]) -> Vote? {
   claim if result is some(latest) { reports.has(:voted(latest)) }
   claim every report in reports {
     if report is :voted(vote) { result is some(latest) and vote.round <= latest.round }

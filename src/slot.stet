@@ -4,8 +4,9 @@
 // order, many times or never.
 import ./coordinator { Coordinator, RecoveryMode }
 import ./learner { Learner }
-import ./messages { Message, Value, Vote, VoterId }
+import ./messages { Message, Value, Vote, VoterId, fast_vote }
 import ./quorums { Quorums }
+import ./safety { History }
 import ./voter { Voter }
 
 pub type ClientId = Int  // a position in the list of clients
@@ -19,6 +20,49 @@ pub type Slot {
   pub readonly clients: List<Learner>,
   pub readonly sent: Set<Message>,
 }
+  claim history_of(@quorums, @voters, @sent).is_sound()
+  claim history_of(@quorums, @voters, @sent).explains_coordinator(@coordinator)
+  claim every client in @clients {
+    history_of(@quorums, @voters, @sent).explains_learner(client)
+  }
+
+  // Nothing is unsent, so what's decided stays decided.
+  claim every method {
+    every message: Message {
+      if (old @sent).has(message) { @sent.has(message) }
+    }
+  }
+
+spec fn Slot.history(self) -> History { history_of(@quorums, @voters, @sent) }
+
+spec fn history_of(quorums: Quorums, voters: List<Voter>, sent: Set<Message>) -> History {
+  History { quorums, voters, sent: SpecSet.of(sent.keys()) }
+}
+
+pub proof fn decides_at_most_one_value(slot: Slot, a: Vote, b: Vote) {
+  require slot.history().is_decided(a), slot.history().is_decided(b)
+  claim a.value == b.value
+
+  safety.decisions_agree(slot.history(), a, b)
+}
+
+pub proof fn decides_only_a_proposal(slot: Slot, vote: Vote) {
+  require slot.history().is_decided(vote)
+  claim slot.sent.has(:propose(vote.value))
+
+  safety.decision_was_asked_for(slot.history(), vote)
+}
+
+pub proof fn nodes_only_learn_decisions(slot: Slot, node: Learner) {
+  require node == slot.coordinator.learner or slot.clients.has(node)
+  claim if node.decision is some(vote) { slot.history().is_decided(vote) }
+}
+
+// If a value has won the fast round, or still might, no classic round has asked for another.
+pub proof fn recovery_keeps_a_possible_winner(slot: Slot, value: Value, asked: Vote) {
+  require slot.history().is_possible(fast_vote(value)), slot.sent.has(:accept(asked))
+  claim asked.value == value
+}
 
 pub fn Slot.new(quorums: Quorums, mode: RecoveryMode, clients: Size) -> Slot {
   Slot {
@@ -30,7 +74,13 @@ pub fn Slot.new(quorums: Quorums, mode: RecoveryMode, clients: Size) -> Slot {
   }
 }
 
-pub fn Slot.propose(edit self, value: Value) { @sent.add(:propose(value)) }
+pub fn Slot.propose(edit self, value: Value) {
+  spec before = history_of(@quorums, @voters, @sent)
+  @sent.add(:propose(value))
+  spec after = history_of(@quorums, @voters, @sent)
+  proof safety.client_step(before, after, value, @coordinator)
+  proof safety.knowledge_lasts(before, after)
+}
 
 pub fn Slot.deliver(edit self, message: Message, to: Node) -> Reply? {
   require @sent.has(message)
@@ -39,7 +89,7 @@ pub fn Slot.deliver(edit self, message: Message, to: Node) -> Reply? {
     :voter(id) => @deliver_to_voter(message, id)
     :coordinator => @deliver_to_coordinator(message)
     :client(id) => {
-      @clients[id].receive(@quorums, message)
+      @deliver_to_client(message, id)
       none
     }
   }
@@ -48,13 +98,34 @@ pub fn Slot.deliver(edit self, message: Message, to: Node) -> Reply? {
 pub fn Slot.restart_coordinator(edit self) { @coordinator.restart(@quorums) }
 
 fn Slot.deliver_to_voter(edit self, message: Message, id: VoterId) -> Reply? {
-  reply = @voters[id].receive(id, message)
-  record(edit @sent, reply)
+  proved require @sent.has(message)
+
+  spec before = history_of(@quorums, @voters, @sent)
+  answer = @voters[id].receive(id, message)
+  reply = record(edit @sent, answer)
+  spec after = history_of(@quorums, @voters, @sent)
+  proof safety.voter_step(before, after, id, message, answer, @coordinator)
+  proof safety.knowledge_lasts(before, after)
+  reply
 }
 
 fn Slot.deliver_to_coordinator(edit self, message: Message) -> Reply? {
-  reply = @coordinator.receive(@quorums, message)
-  record(edit @sent, reply)
+  proved require @sent.has(message)
+
+  spec before = history_of(@quorums, @voters, @sent)
+  answer = @coordinator.receive(@quorums, message)
+  reply = record(edit @sent, answer)
+  spec after = history_of(@quorums, @voters, @sent)
+  proof safety.coordinator_step(before, after, old @coordinator, @coordinator, message, answer)
+  proof safety.knowledge_lasts(before, after)
+  reply
+}
+
+fn Slot.deliver_to_client(edit self, message: Message, id: ClientId) {
+  proved require @sent.has(message)
+
+  @clients[id].receive(@quorums, message)
+  proof safety.learner_step(history_of(@quorums, @voters, @sent), (old @clients)[id], message)
 }
 
 fn record(edit sent: Set<Message>, reply: Message?) -> Reply? {

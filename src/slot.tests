@@ -1,5 +1,4 @@
 import random
-import ./messages { fast_vote }
 
 // Delivers a message to these voters, and their replies to the coordinator.
 fn Slot.ask(edit self, voters: [VoterId], message: Message) {
