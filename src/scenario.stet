@@ -1,0 +1,37 @@
+// What to simulate: where the nodes are, how the network treats them and what clients propose.
+import ./quorums { Quorums }
+import ./slot { ClientId, Node }
+
+pub type OfficeId = Int
+pub type Probability = F64 where 0.0 <= it <= 1.0
+
+pub data Member { name: Text, office: OfficeId }
+pub data Proposal { at: Duration, client: ClientId, text: Text }
+pub data Outage { node: Node, from: Duration, until: Duration? }
+
+pub data Scenario {
+  voters: List<Member>,
+  clients: List<Member>,
+  coordinator: OfficeId,
+  quorums: Quorums,
+  offices: List<Text>,
+  delays: List<List<Duration>>,  // one way, from each office to each
+  jitter: Duration,              // the most that a message may take on top of its delay
+  loss: Probability,
+  outages: List<Outage>,
+  timeout: Duration,   // how long a client waits before it asks again
+  patience: Duration,  // how long a client keeps asking about one slot
+  proposals: List<Proposal>,
+}
+
+pub fn Scenario.delay(self, from: Node, to: Node) -> Duration {
+  @delays[@office_of(from)][@office_of(to)]
+}
+
+fn Scenario.office_of(self, node: Node) -> OfficeId {
+  match node {
+    :voter(id) => @voters[id].office
+    :client(id) => @clients[id].office
+    :coordinator => @coordinator
+  }
+}

@@ -1,0 +1,208 @@
+// Reads a scenario from text. README.md describes the lines.
+import ./quorums { Quorums }
+import ./scenario { Member, OfficeId, Outage, Probability, Proposal, Scenario }
+import ./slot { Node }
+
+pub data Invalid { message: Text }
+
+const default_patience = 60s
+
+// A run adds many times together, and the sum has to stay within a Duration's range.
+const longest_time = 24h * 365
+
+type Milliseconds = Decimal(3)
+type Seconds = Decimal(6)
+
+// What the lines so far have said.
+type Draft {
+  voters: List<Member> = [],
+  clients: List<Member> = [],
+  coordinator: OfficeId? = none,
+  nodes: Map<Text, Node> = Map.of_pairs([("coordinator", :coordinator)]),
+  quorum_sizes: (Size, Size)? = none,
+  offices: List<Text> = [],
+  delays: Map<(OfficeId, OfficeId), Duration> = Map(),
+  jitter: Duration? = none,
+  loss: Probability? = none,
+  outages: List<Outage> = [],
+  timeout: Duration? = none,
+  patience: Duration? = none,
+  proposals: List<Proposal> = [],
+}
+
+pub fn parse(text: Str) -> Scenario {
+  var draft = Draft {}
+  for index, line in text.lines() {
+    if line.is_blank() or line.trim().starts_with("#") { continue }
+    draft.add_line(line.words().list()) catch e { fail invalid("line {index + 1}: {e.message}") }
+  }
+
+  draft.finish()
+}
+
+fn Draft.add_line(edit self, words: [Str]) {
+  match words {
+    ["voter", name, office] => {
+      @name_node(name, :voter(@voters.size))
+      @voters.push(Member { name, office: @office(office) })
+    }
+    ["client", name, office] => {
+      @name_node(name, :client(@clients.size))
+      @clients.push(Member { name, office: @office(office) })
+    }
+    ["coordinator", office] => {
+      id = @office(office)
+      set_once(edit @coordinator, id)
+    }
+    ["delay", from, to, time] => @add_delay(from, to, parse_time(time))
+    ["propose", time, name, _, ..] => {
+      :client(client) = @node(name) else fail invalid("{name} isn't a client")
+      @proposals.push(Proposal { at: parse_time(time), client, text: words[3..].join(" ") })
+    }
+    ["quorums", "fast", fast, "classic", classic] => {
+      set_once(edit @quorum_sizes, (parse_size(fast), parse_size(classic)))
+    }
+    ["jitter", time] => set_once(edit @jitter, parse_time(time))
+    ["loss", percent] => set_once(edit @loss, parse_percent(percent))
+    ["timeout", time] => set_once(edit @timeout, parse_wait(time))
+    ["patience", time] => set_once(edit @patience, parse_wait(time))
+    ["down", name, "from", from] => @add_outage(name, parse_time(from), none)
+    ["down", name, "from", from, "until", until] => {
+      @add_outage(name, parse_time(from), parse_time(until))
+    }
+    else => {
+      form = form_after(words[0]) else fail invalid("no line can begin with \"{words[0]}\"")
+      fail invalid("expected \"{words[0]} {form}\"")
+    }
+  }
+}
+
+table form_after(keyword: Str) -> Str? {
+  "voter" or "client"                 => "NAME OFFICE"
+  "coordinator"                       => "OFFICE"
+  "delay"                             => "OFFICE OFFICE TIME"
+  "propose"                           => "TIME CLIENT VALUE"
+  "quorums"                           => "fast SIZE classic SIZE"
+  "jitter" or "timeout" or "patience" => "TIME"
+  "loss"                              => "PERCENT"
+  "down"                              => "NAME from TIME [until TIME]"
+  else                                => none
+}
+
+fn Draft.name_node(edit self, name: Str, node: Node) {
+  if @nodes.has(name) { fail invalid("the name {name} is taken") }
+  @nodes[name] = node
+}
+
+fn Draft.node(self, name: Str) -> Node {
+  @nodes.get(name) else fail invalid("no line above this one declares {name}")
+}
+
+// An office is declared by being mentioned.
+fn Draft.office(edit self, name: Str) -> OfficeId {
+  if @offices.find_where(office => office == name) is some(id) { return id }
+  @offices.push(name)
+  @offices.size - 1
+}
+
+fn Draft.add_delay(edit self, from: Str, to: Str, delay: Duration) {
+  a = @office(from)
+  b = @office(to)
+  if @delays.has((a, b)) { fail invalid("{from} and {to} already have a delay") }
+  @delays[(a, b)] = delay
+  @delays[(b, a)] = delay
+}
+
+fn Draft.add_outage(edit self, name: Str, from: Duration, until: Duration?) {
+  node = @node(name)
+  if node is :client(_) { fail invalid("only a voter or the coordinator can be down") }
+  if until is some(end) and end <= from { fail invalid("an outage has to end after it starts") }
+  @outages.push(Outage { node, from, until })
+}
+
+fn Draft.finish(take self) -> Scenario {
+  if @voters.is_empty() { fail invalid("there are no voters") }
+  if @clients.is_empty() { fail invalid("there are no clients") }
+  coordinator = @coordinator else fail invalid("there's no coordinator")
+  quorums = @quorums()
+  count = @offices.size
+  delays = List.filled_by(count, from => List.filled_by(count, to => @delay(from, to)))
+  jitter = @jitter else 0ms
+
+  // By default, a client never times out on a fast round that's going well.
+  longest_delay = @delays.values().max() else 0ms
+  timeout = @timeout else ((longest_delay + jitter) * 2 + 1ms)
+
+  Scenario {
+    voters: @voters,
+    clients: @clients,
+    coordinator,
+    quorums,
+    offices: @offices,
+    delays,
+    jitter,
+    loss: @loss else 0.0,
+    outages: @outages,
+    timeout,
+    patience: @patience else max(default_patience, timeout * 10),
+    proposals: @proposals,
+  }
+}
+
+fn Draft.quorums(self) -> Quorums {
+  (fast, classic) = @quorum_sizes else return Quorums.usual(@voters.size)
+  Quorums.new(@voters.size, fast, classic) catch refusal {
+    voters = @voters.size.with_noun("voter", "voters")
+    fail invalid(
+      "quorums of fast {fast} and classic {classic} are refused for {voters}: {refusal.reason}"
+    )
+  }
+}
+
+fn Draft.delay(self, from: OfficeId, to: OfficeId) -> Duration {
+  if @delays.get((from, to)) is some(delay) { return delay }
+  if from == to { return 0ms }
+  fail invalid("there's no delay between {@offices[from]} and {@offices[to]}")
+}
+
+fn set_once<T>(edit setting: T?, take value: T) {
+  if setting is not none { fail invalid("an earlier line has already set this") }
+  setting = value
+}
+
+fn parse_time(word: Str) -> Duration {
+  micros =
+    parse_micros(word) else fail invalid("expected a time such as 38ms or 1.5s, not \"{word}\"")
+  if not (0 <= micros <= longest_time.micros()) {
+    fail invalid("{word} isn't between 0ms and a year")
+  }
+
+  micros * 1us
+}
+
+fn parse_micros(word: Str) -> Int? {
+  if word.strip_suffix("ms") is some(number) { return Milliseconds.read(number)?.units }
+  Seconds.read(try word.strip_suffix("s"))?.units
+}
+
+fn parse_wait(word: Str) -> Duration {
+  wait = parse_time(word)
+  if wait == 0ms { fail invalid("a client has to wait for more than 0ms") }
+  wait
+}
+
+fn parse_size(word: Str) -> Size {
+  if word.to_int() is some(number) and Size.of(number) is some(size) { return size }
+  fail invalid("expected a number of voters, not \"{word}\"")
+}
+
+fn parse_percent(word: Str) -> Probability {
+  if word.strip_suffix("%")?.to_float() is some(percent)
+      and Probability.of(percent / 100.0) is some(loss) {
+    return loss
+  }
+
+  fail invalid("expected a share from 0% to 100%, not \"{word}\"")
+}
+
+fn invalid(take message: Text) -> Invalid { Invalid { message } }

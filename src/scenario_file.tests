@@ -1,0 +1,80 @@
+const nodes = """
+  # Two offices
+  voter v1 oslo
+  voter v2 lima
+  client ann lima
+  coordinator oslo
+  delay oslo lima 90.5ms
+
+  """
+
+fn error_in(text: Str) -> Text {
+  _ = parse(text) catch e { return e.message }
+  "no error"
+}
+
+test "settings have defaults" {
+  scenario = parse(nodes)
+  expect scenario.delay(:client(0), :coordinator) == 90500us
+  expect scenario.delay(:coordinator, :voter(1)) == 90500us
+  expect scenario.delay(:coordinator, :voter(0)) == 0ms
+  expect scenario.quorums == Quorums.usual(2)
+  expect (scenario.jitter, scenario.timeout, scenario.patience) == (0ms, 182ms, 60s)
+}
+
+test "settings can be given" {
+  scenario = parse(nodes + "jitter 2ms\nloss 25%\ntimeout 1.5s\npatience 9s\ndelay oslo oslo 1ms")
+  expect (scenario.jitter, scenario.timeout, scenario.patience) == (2ms, 1500ms, 9s)
+  expect scenario.loss == 0.25
+  expect scenario.delay(:coordinator, :voter(0)) == 1ms
+}
+
+test "proposals and outages name their nodes" {
+  scenario =
+    parse(nodes + "propose 1s ann close  #5\ndown v2 from 1s\ndown coordinator from 0s until 2s")
+  expect scenario.proposals == [Proposal { at: 1s, client: 0, text: "close #5" }]
+  expect scenario.outages[0] == Outage { node: :voter(1), from: 1s, until: none }
+  expect scenario.outages[1] == Outage { node: :coordinator, from: 0s, until: 2s }
+}
+
+test "a bad line is refused with its number" {
+  (line, message) = each(
+    ("vote v3 oslo", "no line can begin with \"vote\""),
+    ("voter v3", "expected \"voter NAME OFFICE\""),
+    ("client v1 oslo", "the name v1 is taken"),
+    ("coordinator lima", "an earlier line has already set this"),
+    ("delay lima oslo 1ms", "lima and oslo already have a delay"),
+    ("propose 0ms ann", "expected \"propose TIME CLIENT VALUE\""),
+    ("propose 0ms bob x", "no line above this one declares bob"),
+    ("propose 0ms v1 x", "v1 isn't a client"),
+    ("jitter 5", "expected a time such as 38ms or 1.5s, not \"5\""),
+    ("jitter 0.0001ms", "expected a time such as 38ms or 1.5s, not \"0.0001ms\""),
+    ("jitter -1ms", "-1ms isn't between 0ms and a year"),
+    ("jitter 31536001s", "31536001s isn't between 0ms and a year"),
+    ("timeout 0s", "a client has to wait for more than 0ms"),
+    ("loss 101%", "expected a share from 0% to 100%, not \"101%\""),
+    ("quorums fast -1 classic 2", "expected a number of voters, not \"-1\""),
+    ("down ann from 0s", "only a voter or the coordinator can be down"),
+    ("down v1 from 1s until 1s", "an outage has to end after it starts"),
+  )
+  expect error_in(nodes + line) == "line 7: {message}"
+}
+
+test "an incomplete scenario is refused" {
+  expect error_in("") == "there are no voters"
+  expect error_in("voter v oslo") == "there are no clients"
+  expect error_in("voter v oslo\nclient c oslo") == "there's no coordinator"
+  expect error_in(nodes + "voter v3 pune") == "there's no delay between oslo and pune"
+}
+
+test "unsafe quorums are refused" {
+  expect error_in(nodes + "quorums fast 1 classic 2")
+    == "quorums of fast 1 and classic 2 are refused for 2 voters: "
+      + "two fast quorums and a classic quorum might share no voter"
+}
+
+test "no word makes the reader panic" (word: Text) {
+  for start in ["jitter", "loss", "quorums fast 2 classic", "down v1 from", ""] {
+    for unit in ["", "ms", "s", "%"] { _ = error_in("{nodes}{start} {word}{unit}") }
+  }
+}
