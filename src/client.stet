@@ -1,0 +1,33 @@
+// A client's rules for choosing slots.
+import ./messages { Value, Vote }
+
+pub type SlotId = Size
+pub type Verdict = won(Value) | lost(Value)
+
+pub type Client { next_slot: SlotId = 0, waiting: Map<SlotId, Value> = Map() }
+  // A client never competes with itself.
+  claim every slot, _ in @waiting { slot < @next_slot }
+
+pub fn Client.new() -> Client { Client {} }
+
+// Returns the slot to propose this value in: the one after all that the client has used or heard
+// of.
+pub fn Client.pick_slot(edit self, value: Value) -> SlotId {
+  slot = @next_slot
+  @next_slot += 1
+  @waiting[slot] = value
+  slot
+}
+
+// Notes news of a slot. A value may only be proposed again once this says that it has lost.
+pub fn Client.hear(edit self, slot: SlotId, decision: Vote?) -> Verdict? {
+  @next_slot = max(@next_slot, slot + 1)
+  winner = (try decision).value
+  own = try @waiting.swap_remove(slot)
+  if own == winner { :won(own) } else { :lost(own) }
+}
+
+pub fn Client.is_waiting_on(self, slot: SlotId) -> Bool { @waiting.has(slot) }
+
+// The value may still be decided in this slot, so it mustn't move on to another.
+pub fn Client.give_up(edit self, slot: SlotId) { _ = @waiting.swap_remove(slot) }

@@ -1,0 +1,100 @@
+// Runs the voters and the coordinator of every slot on the simulated network. The caller plays the
+// clients, and has events of its own, of type `Own`, for their timers.
+import random
+import ./client { SlotId }
+import ./coordinator { RecoveryMode }
+import ./messages { Message, Vote }
+import ./network { Network }
+import ./outcome { SlotRecord }
+import ./scenario { Scenario }
+import ./slot { ClientId, Node, Reply, Slot }
+
+pub type Cluster<Own> {
+  scenario: read Scenario,
+  network: Network<Event<Own>>,
+  blank: Slot,
+  pub slots: List<SlotRecord>,
+}
+
+type Event<Own> = arrival(Envelope) | coordinator_crash | own(Own)
+data Envelope { slot: SlotId, message: Message, from: Node, to: Node }
+
+pub type Notice<Own> = heard(ClientId, SlotId, decision: Vote?) | own(Own)
+
+pub fn Cluster.new<Own>(
+  scenario: read Scenario,
+  mode: RecoveryMode,
+  take rng: random.Rng,
+) -> Cluster<Own> {
+  var network = Network<Event<Own>>(rng)
+  for outage in scenario.outages {
+    if outage.node is :coordinator { network.schedule(outage.from, :coordinator_crash) }
+  }
+
+  Cluster {
+    scenario,
+    network,
+    blank: Slot(scenario.quorums, mode, scenario.clients.size),
+    slots: [],
+  }
+}
+
+pub fn Cluster.now(self) -> Duration { @network.now }
+
+pub fn Cluster.schedule(edit self, at: Duration, take event: Own) {
+  @network.schedule(at, :own(event))
+}
+
+// Makes sure that a slot exists.
+pub fn Cluster.open(edit self, slot: SlotId) {
+  while @slots.size <= slot { @slots.push(SlotRecord { state: @blank }) }
+}
+
+pub fn Cluster.send(edit self, slot: SlotId, message: Message, from: Node, to: Node) {
+  @network.send(@scenario, from, to, :arrival(Envelope { slot, message, from, to }))
+}
+
+pub fn Cluster.send_to_voters(edit self, slot: SlotId, message: Message, from: Node) {
+  for id in 0..@scenario.voters.size { @send(slot, message, from, :voter(id)) }
+}
+
+fn Cluster.send_to_clients(edit self, slot: SlotId, message: Message, from: Node) {
+  for id in 0..@scenario.clients.size { @send(slot, message, from, :client(id)) }
+}
+
+// Runs until there's something for the caller to handle. Returns none once all is quiet.
+pub fn Cluster.next(edit self) -> Notice<Own>? {
+  loop {
+    match take (try @network.next()) {
+      :own(event) => return :own(event)
+      :coordinator_crash => for edit record in @slots { record.state.restart_coordinator() }
+      :arrival(envelope) => {
+        @deliver(envelope)
+        if envelope.to is :client(id) {
+          return :heard(id, envelope.slot, @slots[envelope.slot].state.clients[id].decision)
+        }
+      }
+    }
+  }
+}
+
+fn Cluster.deliver(edit self, envelope: Envelope) {
+  Envelope { slot, message, from, to } = envelope
+  if @slots[slot].deliver(message, to, @network.now) is some(reply) {
+    @route(slot, reply, to, from)
+  }
+}
+
+// A new vote or decision goes to all who learn from it, and a repeat just to the node that asked.
+fn Cluster.route(edit self, slot: SlotId, reply: Reply, from: Node, asker: Node) {
+  match reply.message {
+    :voted(_, _) | :decided(_) if reply.is_repeat => @send(slot, reply.message, from, asker)
+    :voted(_, _) => {
+      @send(slot, reply.message, from, :coordinator)
+      @send_to_clients(slot, reply.message, from)
+    }
+    :decided(_) => @send_to_clients(slot, reply.message, from)
+    :promise(_, _, _) => @send(slot, reply.message, from, :coordinator)
+    :propose(_) | :prepare(_) | :accept(_) => @send_to_voters(slot, reply.message, from)
+  }
+}

@@ -1,0 +1,49 @@
+import ./scenario_file
+import ./worlds { collision, latencies, two_coasts }
+
+fn play(lines: Str, mode: RecoveryMode = :classic) -> Run {
+  run(scenario_file.parse(two_coasts + lines), mode, random.new(1))
+}
+
+test "a lone proposal takes one round trip to the farthest voter in its quorum" {
+  played = play("propose 1s bob coffee\npropose 0ms ann tea")
+  expect played.outcomes[0].win == Win { slot: 1, latency: 60ms }
+  expect played.outcomes[1].win == Win { slot: 0, latency: 60ms }
+}
+
+test "a client that has heard a vote stays out of that slot" {
+  expect latencies(play("propose 0ms ann tea\npropose 31ms bob coffee")) == [60ms, 60ms]
+}
+
+// The split is seen at 40ms and the promises are back at 120ms. The east votes at 130ms and the
+// west at 160ms, so bob knows at once that he has lost, and ann knows 30ms later that she has won.
+test "a collision costs a classic round, and the loser takes the next slot" {
+  played = play(collision)
+  expect played.outcomes[0] == Outcome { win: Win { slot: 0, latency: 190ms } }
+  expect played.outcomes[1] == Outcome { slots_lost: 1, win: Win { slot: 1, latency: 220ms } }
+}
+
+test "coordinated recovery saves the coordinator's round trip of 80ms" {
+  expect latencies(play(collision, :coordinated)) == [110ms, 140ms]
+}
+
+test "the fast round needs no coordinator, but a collision does" {
+  expect latencies(play("down coordinator from 0ms\npropose 0ms ann tea")) == [60ms]
+  expect latencies(play("down coordinator from 0ms\n" + collision)) == [none, none]
+}
+
+// The timeout reaches the hub at 110ms, which is 70ms later than a split would have.
+test "with too few voters for a fast quorum, a timeout starts recovery" {
+  lines = "quorums fast 4 classic 3\ndown w2 from 0ms\ntimeout 100ms\npropose 0ms ann tea"
+  expect latencies(play(lines)) == [260ms]
+}
+
+test "a client that gives up doesn't propose again, since its value may have won" {
+  played = play("timeout 10ms\npatience 20ms\npropose 0ms ann tea")
+  expect latencies(played) == [none]
+  expect played.slots.map(record => record.state.decision()?.value) == [0]
+}
+
+test "in a storm, each proposal is decided exactly once" (seed: u32, mode: RecoveryMode) {
+  worlds.expect_each_decided_once(run(worlds.stormy(seed), mode, random.new(seed)))
+}
