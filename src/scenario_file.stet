@@ -41,6 +41,11 @@ pub fn parse(text: Str) -> Scenario {
 }
 
 fn Draft.add_line(edit self, words: [Str]) {
+  // Names and values are printed in the report.
+  if words.any(word => word.chars.any(char => char.is_unsafe_to_print())) {
+    fail invalid("control characters aren't allowed")
+  }
+
   match words {
     ["voter", name, office] => {
       @name_node(name, :voter(@voters.size))

@@ -40,6 +40,7 @@ test "proposals and outages name their nodes" {
 test "a bad line is refused with its number" {
   (line, message) = each(
     ("vote v3 oslo", "no line can begin with \"vote\""),
+    ("voter \u{1b}[2J oslo", "control characters aren't allowed"),
     ("voter v3", "expected \"voter NAME OFFICE\""),
     ("client v1 oslo", "the name v1 is taken"),
     ("coordinator lima", "an earlier line has already set this"),

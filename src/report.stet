@@ -1,0 +1,28 @@
+// Runs a scenario and lays out the results.
+import random
+import ./coordinator { RecoveryMode }
+import ./fast_run
+import ./scenario { Scenario }
+import ./slot_report
+import ./wording { time }
+
+pub data Settings { recovery: RecoveryMode, seed: Int }
+
+pub fn write(scenario: Scenario, settings: Settings) -> Text {
+  fast = fast_run.run(scenario, settings.recovery, random.new(settings.seed))
+
+  var sections: List<Text> = [setup(scenario, settings.recovery)]
+  for id, record in fast.slots { sections.push(slot_report.describe(scenario, id, record)) }
+  sections.join("\n")
+}
+
+fn setup(scenario: Scenario, recovery: RecoveryMode) -> Text {
+  quorums = scenario.quorums
+  voters = quorums.voters.with_noun("voter", "voters")
+  """
+    With {voters}, a fast quorum is {quorums.fast} and a classic quorum is {quorums.classic}.
+    The coordinator is in {scenario.offices[scenario.coordinator]}, and uses {recovery.name} recovery.
+    Clients time out after {time(scenario.timeout)}.
+
+    """
+}

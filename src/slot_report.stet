@@ -1,0 +1,122 @@
+// Tells one slot's story: what was proposed, how the voters voted and why recovery chose as it did.
+import ./client { SlotId }
+import ./messages { Report, Round, Value, VoterId, fast_round }
+import ./outcome { RecoveryStep, SlotRecord }
+import ./recovery { Choice }
+import ./scenario { Scenario }
+import ./slot { Slot }
+import ./wording { label, time }
+
+pub fn describe(scenario: Scenario, id: SlotId, record: SlotRecord) -> Text {
+  slot = record.state
+  var text = "Slot {id}: {headline(slot)}\n"
+  for message in slot.sent {
+    :propose(value) = message else continue
+    proposal = scenario.proposals[value]
+    text += "  {scenario.clients[proposal.client].name} proposes {label(value)}: {proposal.text}\n"
+  }
+
+  for round in fast_round..=slot.coordinator.round {
+    for step in record.recovery {
+      if step.round == round { text += describe_step(scenario, step) }
+    }
+
+    text += describe_votes(scenario, slot, round)
+  }
+
+  text
+}
+
+fn headline(slot: Slot) -> Text {
+  vote = slot.decision() else return "undecided"
+  "{label(vote.value)} wins in {round_name(vote.round)}"
+}
+
+fn round_name(round: Round) -> Text {
+  if round == fast_round { "the fast round" } else { "classic round {round}" }
+}
+
+fn describe_votes(scenario: Scenario, slot: Slot, round: Round) -> Text {
+  var text = "  Votes in {round_name(round)}, where {slot.quorums.needed_in(round)} must agree:\n"
+  votes = slot.votes().filter(vote => vote.round == round)
+  if votes.is_empty() { text += "    none\n" }
+  for vote in votes {
+    voters = slot.voters_for(vote)
+    text += "    {voters.size} for {label(vote.value)}: {names(scenario, voters)}\n"
+  }
+
+  text
+}
+
+fn describe_step(scenario: Scenario, step: RecoveryStep) -> Text {
+  opening = "  At {time(step.at)} the coordinator"
+  match step.action {
+    :saw_split(heard) => {
+      "{opening} opens {round_name(step.round)}, as the votes have split:\n"
+        + evidence(scenario, heard)
+    }
+    :heard_timeout => "{opening} opens {round_name(step.round)}, as a client has timed out.\n"
+    :chose(reports, choice) => {
+      "{opening} picks {label(choice.value)}, going by these reports:\n"
+        + evidence(scenario, reports)
+        + reasoning(scenario, reports, choice)
+    }
+  }
+}
+
+// Lists the voters by what the coordinator knows of them.
+fn evidence(scenario: Scenario, reports: [Report]) -> Text {
+  var groups = Map<Report, List<VoterId>>(), text = ""
+  for id, report in reports { groups.get_or_insert(report, []).push(id) }
+  for report in groups.keys().sorted_by(report => report == :silent) {
+    text += "    {report_name(report)}: {names(scenario, groups[report])}\n"
+  }
+
+  text
+}
+
+fn report_name(report: Report) -> Text {
+  match report {
+    :silent => "not heard from"
+    :no_vote => "didn't vote"
+    :voted(vote) if vote.round == fast_round => "voted for {label(vote.value)}"
+    :voted(vote) => "voted for {label(vote.value)} in {round_name(vote.round)}"
+  }
+}
+
+fn reasoning(scenario: Scenario, reports: [Report], choice: Choice) -> Text {
+  chosen = label(choice.value)
+  if choice.reason is :earlier_recovery(round) {
+    return "    {chosen} could have won {round_name(round)}, the latest reported, so it is kept.\n"
+  }
+
+  values = fast_values(reports)
+  var text = ""
+  for value in values {
+    most = recovery.best_case(reports, value)
+    text += "    {label(value)} can have at most {most} of the {scenario.quorums.fast} fast votes needed.\n"
+  }
+
+  conclusion = if choice.reason is :could_have_won {
+    "For all that these reports show, {chosen} could have won the fast round, so it is kept."
+  } else if values.is_empty() {
+    "Nothing can have won, so any value is safe. {chosen} is the one whose client asked."
+  } else {
+    "Nothing can have won, so any value is safe. None has more reported votes than {chosen}."
+  }
+
+  "{text}    {conclusion}\n"
+}
+
+fn fast_values(reports: [Report]) -> List<Value> {
+  var values = List<Value>()
+  for report in reports {
+    if report is :voted(vote) and vote.round == fast_round { values.push_unique(vote.value) }
+  }
+
+  values
+}
+
+fn names(scenario: Scenario, voters: [VoterId]) -> Text {
+  voters.map(id => scenario.voters[id].name).join(", ")
+}
