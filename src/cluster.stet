@@ -1,5 +1,5 @@
 // Runs the voters and the coordinator of every slot on the simulated network. The caller plays the
-// clients, and has events of its own, of type `Own`, for their timers.
+// clients, and has events of its own, of type `Own`, such as their timers.
 import random
 import ./client { SlotId }
 import ./coordinator { RecoveryMode }
@@ -54,6 +54,10 @@ pub fn Cluster.send(edit self, slot: SlotId, message: Message, from: Node, to: N
   @network.send(@scenario, from, to, :arrival(Envelope { slot, message, from, to }))
 }
 
+pub fn Cluster.send_own(edit self, from: Node, to: Node, take arrival: Own) {
+  @network.send(@scenario, from, to, :own(arrival))
+}
+
 pub fn Cluster.send_to_voters(edit self, slot: SlotId, message: Message, from: Node) {
   for id in 0..@scenario.voters.size { @send(slot, message, from, :voter(id)) }
 }
@@ -68,21 +72,19 @@ pub fn Cluster.next(edit self) -> Notice<Own>? {
     match take (try @network.next()) {
       :own(event) => return :own(event)
       :coordinator_crash => for edit record in @slots { record.state.restart_coordinator() }
-      :arrival(envelope) => {
-        @deliver(envelope)
-        if envelope.to is :client(id) {
-          return :heard(id, envelope.slot, @slots[envelope.slot].state.clients[id].decision)
+      :arrival(Envelope { slot, message, from, to }) => {
+        @deliver(slot, message, from, to)
+        if to is :client(id) {
+          return :heard(id, slot, @slots[slot].state.clients[id].decision)
         }
       }
     }
   }
 }
 
-fn Cluster.deliver(edit self, envelope: Envelope) {
-  Envelope { slot, message, from, to } = envelope
-  if @slots[slot].deliver(message, to, @network.now) is some(reply) {
-    @route(slot, reply, to, from)
-  }
+pub fn Cluster.deliver(edit self, slot: SlotId, message: Message, from: Node, to: Node) {
+  reply = @slots[slot].deliver(message, to, @network.now) else return
+  @route(slot, reply, to, from)
 }
 
 // A new vote or decision goes to all who learn from it, and a repeat just to the node that asked.
