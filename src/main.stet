@@ -12,6 +12,7 @@ data Options {
   file: cli.File?,
   recovery: RecoveryMode = :classic,  // coordinated reuses the fast votes as promises
   seed: Int = 1,                      // picks the run's jitter and losses
+  brief: Bool,                        // leave out each slot's votes
 }
 
 Options is cli.Cli { file as "FILE", recovery as "--recovery" }
@@ -22,7 +23,13 @@ fn main() -> u8 {
   text = input.utf8() else return stop(1, "the scenario isn't UTF-8")
   scenario = scenario_file.parse(text) catch e { return stop(1, e.message) }
 
-  output = report.write(scenario, Settings { recovery: options.recovery, seed: options.seed })
+  settings = Settings {
+    recovery: options.recovery,
+    seed: options.seed,
+    shows_slots: not options.brief,
+  }
+
+  output = report.write(scenario, settings)
   io.with_stdout(add => add(output)) catch e { return stop(3, "the report is incomplete: {e}") }
   0
 }

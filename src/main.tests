@@ -14,6 +14,28 @@ test "a scenario comes from a file or from standard input" with scenarios {
   })
 }
 
+test "each proposal is compared with a leader's handling of it" with scenarios {
+  with_tool(() => {
+    output = run_command("coasts --brief").stdout
+    expect not output.contains("Slot 0")
+    expect output.contains("""
+      Latency of the schedule, until each client knows that it has won:
+        Proposal     Sent at  Slots lost     Fast  Leader
+        #1 from ann    0.0ms           0  190.0ms  80.0ms
+        #2 from bob    0.0ms           1  220.0ms  80.0ms
+        Mean: fast 205.0ms, leader 80.0ms. Quicker: leader by 125.0ms.
+      """)
+  })
+}
+
+test "a proposal that was given up has no latency" with scenarios {
+  input = two_coasts + "down coordinator from 0ms\npropose 0ms ann tea"
+  with_tool(() => {
+    expect run_command("", input: input).stdout
+      .contains("60.0ms  gave up\n  No proposal won both ways")
+  })
+}
+
 test "recovery can be coordinated" with scenarios {
   with_tool(() => {
     expect run_command("coasts --recovery coordinated").stdout

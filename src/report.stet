@@ -2,17 +2,26 @@
 import random
 import ./coordinator { RecoveryMode }
 import ./fast_run
+import ./latency_report
+import ./leader_run
 import ./scenario { Scenario }
 import ./slot_report
 import ./wording { time }
 
-pub data Settings { recovery: RecoveryMode, seed: Int }
+pub data Settings { recovery: RecoveryMode, seed: Int, shows_slots: Bool }
 
 pub fn write(scenario: Scenario, settings: Settings) -> Text {
-  fast = fast_run.run(scenario, settings.recovery, random.new(settings.seed))
-
   var sections: List<Text> = [setup(scenario, settings.recovery)]
-  for id, record in fast.slots { sections.push(slot_report.describe(scenario, id, record)) }
+  fast = fast_run.run(scenario, settings.recovery, random.new(settings.seed))
+  if settings.shows_slots {
+    for id, record in fast.slots { sections.push(slot_report.describe(scenario, id, record)) }
+  }
+
+  if not scenario.proposals.is_empty() {
+    leader = leader_run.run(scenario, random.new(settings.seed))
+    sections.push(latency_report.schedule(scenario, fast.outcomes, leader.outcomes))
+  }
+
   sections.join("\n")
 }
 

@@ -1,0 +1,18 @@
+import ./outcome { Win }
+
+fn won_after(latency: Duration) -> Outcome { Outcome { win: Win { slot: 0, latency } } }
+
+expect summarize(List.filled_by(100, at => (100 - at) * 1ms))
+  == Summary { mean: 50500us, p95: 95ms }
+
+test "a proposal that either run gave up on is left out of both" {
+  gave_up = Outcome {}
+  expect compare([won_after(1ms), gave_up, won_after(9s)], [won_after(2ms), won_after(9s), gave_up])
+    == Comparison {
+      fast: Summary { mean: 1ms, p95: 1ms },
+      leader: Summary { mean: 2ms, p95: 2ms },
+      left_out: 2,
+    }
+
+  expect compare([gave_up], [won_after(1ms)]) is none
+}
