@@ -11,7 +11,7 @@ client dara dublin
 client taro tokyo
 client mira mumbai
 
-coordinator virginia
+coordinator dublin
 
 # Delays are one way.
 delay virginia oregon 35ms

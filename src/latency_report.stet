@@ -1,5 +1,6 @@
 // The tables that say whether skipping the leader pays.
 import unicode
+import ./contention { Level }
 import ./latency
 import ./outcome { Outcome }
 import ./scenario { Scenario }
@@ -28,6 +29,53 @@ fn conclusion(fast: [Outcome], leader: [Outcome]) -> Text {
   "  Mean{scope}: fast {time(both.fast.mean)}, leader {time(both.leader.mean)}."
     + " Quicker: {quicker(both.fast.mean, both.leader.mean)}.\n"
 }
+
+// `outcomes` has a pair for each client: without a leader, and with one.
+pub fn no_contention(scenario: Scenario, outcomes: [(Outcome, Outcome)]) -> Text {
+  var rows: List<List<Text>> = [["Client", "Fast", "Leader", "Quicker"]]
+  for id, (fast, leader) in outcomes {
+    client = scenario.clients[id]
+    var row: List<Text> = [
+      "{client.name} in {scenario.offices[client.office]}",
+      latency_of(fast),
+      latency_of(leader),
+    ]
+    if fast.win is some(a) and leader.win is some(b) { row.push(quicker(a.latency, b.latency)) }
+    rows.push(row)
+  }
+
+  section("Latency of a lone proposal, with no jitter, loss or outage", rows)
+}
+
+pub fn rising_contention(levels: [Level], samples: Int) -> Text {
+  var rows: List<List<Text>> = [
+    ["Per second", "Slots recovered", "Fast mean", "p95", "Leader mean", "p95", "Quicker"],
+  ]
+  var notes = ""
+  for level in levels {
+    rows.push(level_row(level))
+    left_out = level.latency?.left_out else samples
+    if left_out > 0 {
+      notes += "  At {rate(level)} per second, the figures leave out {left_out} that didn't win both ways.\n"
+    }
+  }
+
+  proposals = samples.with_noun("proposal", "proposals")
+  section("Latency as contention grows, with {proposals} at random times in each row", rows) + notes
+}
+
+fn level_row(level: Level) -> List<Text> {
+  percent = 100.0 * F64(level.recovered_slots) / F64(level.slots)
+  var row: List<Text> = ["{rate(level)}", "{percent.to_fixed(1)}%"]
+  if level.latency is some(both) {
+    row += [both.fast.mean, both.fast.p95, both.leader.mean, both.leader.p95].map(time)
+    row.push(quicker(both.fast.mean, both.leader.mean))
+  }
+
+  row
+}
+
+fn rate(level: Level) -> F64 { 1_000_000.0 / F64(level.mean_gap.micros()) }
 
 fn quicker(fast: Duration, leader: Duration) -> Text {
   if time(fast) == time(leader) { return "neither" }

@@ -3,6 +3,7 @@
 import cli
 import io
 import system
+import ./contention { SampleSize }
 import ./coordinator { RecoveryMode }
 import ./report { Settings }
 import ./scenario_file
@@ -11,7 +12,8 @@ import ./scenario_file
 data Options {
   file: cli.File?,
   recovery: RecoveryMode = :classic,  // coordinated reuses the fast votes as promises
-  seed: Int = 1,                      // picks the run's jitter and losses
+  seed: Int = 1,                      // picks the jitter, the losses and the random schedules
+  samples: SampleSize = 1000,         // proposals at each level of contention
   brief: Bool,                        // leave out each slot's votes
 }
 
@@ -26,6 +28,7 @@ fn main() -> u8 {
   settings = Settings {
     recovery: options.recovery,
     seed: options.seed,
+    samples: options.samples,
     shows_slots: not options.brief,
   }
 

@@ -1,5 +1,6 @@
 // Runs a scenario and lays out the results.
 import random
+import ./contention { SampleSize }
 import ./coordinator { RecoveryMode }
 import ./fast_run
 import ./latency_report
@@ -8,7 +9,7 @@ import ./scenario { Scenario }
 import ./slot_report
 import ./wording { time }
 
-pub data Settings { recovery: RecoveryMode, seed: Int, shows_slots: Bool }
+pub data Settings { recovery: RecoveryMode, seed: Int, samples: SampleSize, shows_slots: Bool }
 
 pub fn write(scenario: Scenario, settings: Settings) -> Text {
   var sections: List<Text> = [setup(scenario, settings.recovery)]
@@ -22,6 +23,11 @@ pub fn write(scenario: Scenario, settings: Settings) -> Text {
     sections.push(latency_report.schedule(scenario, fast.outcomes, leader.outcomes))
   }
 
+  alone =
+    List.filled_by(scenario.clients.size, id => contention.alone(scenario, id, settings.recovery))
+  sections.push(latency_report.no_contention(scenario, alone))
+  levels = contention.sweep(scenario, settings.recovery, settings.samples, settings.seed)
+  sections.push(latency_report.rising_contention(levels, settings.samples))
   sections.join("\n")
 }
 

@@ -28,6 +28,15 @@ pub fn Scenario.delay(self, from: Node, to: Node) -> Duration {
   @delays[@office_of(from)][@office_of(to)]
 }
 
+pub fn longest_round_trip(delays: [List<Duration>], jitter: Duration) -> Duration {
+  var longest = 0ms
+  for row in delays {
+    for delay in row { longest = max(longest, delay) }
+  }
+
+  (longest + jitter) * 2
+}
+
 fn Scenario.office_of(self, node: Node) -> OfficeId {
   match node {
     :voter(id) => @voters[id].office

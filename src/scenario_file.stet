@@ -1,6 +1,6 @@
 // Reads a scenario from text. README.md describes the lines.
 import ./quorums { Quorums }
-import ./scenario { Member, OfficeId, Outage, Probability, Proposal, Scenario }
+import ./scenario { Member, OfficeId, Outage, Probability, Proposal, Scenario, longest_round_trip }
 import ./slot { Node }
 
 pub data Invalid { message: Text }
@@ -9,6 +9,7 @@ const default_patience = 60s
 
 // A run adds many times together, and the sum has to stay within a Duration's range.
 const longest_time = 24h * 365
+const longest_delay = 1h
 
 type Milliseconds = Decimal(3)
 type Seconds = Decimal(6)
@@ -59,7 +60,7 @@ fn Draft.add_line(edit self, words: [Str]) {
       id = @office(office)
       set_once(edit @coordinator, id)
     }
-    ["delay", from, to, time] => @add_delay(from, to, parse_time(time))
+    ["delay", from, to, time] => @add_delay(from, to, parse_delay(time))
     ["propose", time, name, _, ..] => {
       :client(client) = @node(name) else fail invalid("{name} isn't a client")
       @proposals.push(Proposal { at: parse_time(time), client, text: words[3..].join(" ") })
@@ -67,7 +68,7 @@ fn Draft.add_line(edit self, words: [Str]) {
     ["quorums", "fast", fast, "classic", classic] => {
       set_once(edit @quorum_sizes, (parse_size(fast), parse_size(classic)))
     }
-    ["jitter", time] => set_once(edit @jitter, parse_time(time))
+    ["jitter", time] => set_once(edit @jitter, parse_delay(time))
     ["loss", percent] => set_once(edit @loss, parse_percent(percent))
     ["timeout", time] => set_once(edit @timeout, parse_wait(time))
     ["patience", time] => set_once(edit @patience, parse_wait(time))
@@ -135,8 +136,7 @@ fn Draft.finish(take self) -> Scenario {
   jitter = @jitter else 0ms
 
   // By default, a client never times out on a fast round that's going well.
-  longest_delay = @delays.values().max() else 0ms
-  timeout = @timeout else ((longest_delay + jitter) * 2 + 1ms)
+  timeout = @timeout else (longest_round_trip(delays, jitter) + 1ms)
 
   Scenario {
     voters: @voters,
@@ -188,6 +188,12 @@ fn parse_time(word: Str) -> Duration {
 fn parse_micros(word: Str) -> Int? {
   if word.strip_suffix("ms") is some(number) { return Milliseconds.read(number)?.units }
   Seconds.read(try word.strip_suffix("s"))?.units
+}
+
+fn parse_delay(word: Str) -> Duration {
+  delay = parse_time(word)
+  if delay > longest_delay { fail invalid("a delay can't be more than an hour") }
+  delay
 }
 
 fn parse_wait(word: Str) -> Duration {

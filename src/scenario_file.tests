@@ -52,6 +52,7 @@ test "a bad line is refused with its number" {
     ("jitter 0.0001ms", "expected a time such as 38ms or 1.5s, not \"0.0001ms\""),
     ("jitter -1ms", "-1ms isn't between 0ms and a year"),
     ("jitter 31536001s", "31536001s isn't between 0ms and a year"),
+    ("jitter 3601s", "a delay can't be more than an hour"),
     ("timeout 0s", "a client has to wait for more than 0ms"),
     ("loss 101%", "expected a share from 0% to 100%, not \"101%\""),
     ("quorums fast -1 classic 2", "expected a number of voters, not \"-1\""),

@@ -6,6 +6,8 @@ sample="$(dirname "$0")/../scenarios/offices.txt"
 "$PROGRAM" "$sample" > report
 grep -q '^Slot 0: #1 wins in the fast round$' report
 grep -q '^Slot 1: #. wins in classic round 1$' report
+grep -q '^  0.05  .* fast by ' report
+grep -q '^  20  .* leader by ' report
 
 code=0
 { cat "$sample"; echo 'quorums fast 3 classic 3'; } | "$PROGRAM" > report 2> errors || code=$?

@@ -1,0 +1,88 @@
+// Tries a scenario's network on schedules of rising contention, in place of its own.
+import random
+import ./coordinator { RecoveryMode }
+import ./fast_run
+import ./latency { Comparison }
+import ./leader_run
+import ./outcome { Outcome }
+import ./scenario { Proposal, Scenario, longest_round_trip }
+import ./slot { ClientId }
+
+// The limit keeps the longest schedule within a Duration's range.
+pub type SampleSize = Int where 1 <= it <= 100_000
+
+// One seed gives an independent stream of random numbers to each of these.
+const schedule_stream = 0
+const network_stream = 1
+
+pub data Level {
+  mean_gap: Duration,  // between one proposal and the next
+  slots: Size,
+  recovered_slots: Int,
+  latency: Comparison?,
+}
+
+// How one proposal fares by itself on a perfect network: without a leader, and then with one.
+pub fn alone(scenario: Scenario, client: ClientId, mode: RecoveryMode) -> (Outcome, Outcome) {
+  var quiet = with_schedule(scenario, [Proposal { at: 0ms, client, text: "" }])
+  quiet.jitter = 0ms
+  quiet.loss = 0.0
+  rng = random.new(0)  // Nothing is left to chance, so any seed will do.
+  (fast_run.run(quiet, mode, rng).outcomes[0], leader_run.run(quiet, rng).outcomes[0])
+}
+
+// Every level has the same clients in the same order, so only the pace differs between them.
+pub fn sweep(
+  scenario: Scenario,
+  mode: RecoveryMode,
+  samples: SampleSize,
+  seed: Int,
+) -> List<Level> {
+  mean_gaps(longest_round_trip(scenario.delays, scenario.jitter)).map(mean_gap => {
+    proposals = random_schedule(scenario.clients.size, mean_gap, samples, seed)
+    busy = with_schedule(scenario, proposals)
+    fast = fast_run.run(busy, mode, random.stream(seed, network_stream))
+    leader = leader_run.run(busy, random.stream(seed, network_stream))
+    Level {
+      mean_gap,
+      slots: fast.slots.size,
+      recovered_slots: fast.slots.count(record => not record.recovery.is_empty()),
+      latency: latency.compare(fast.outcomes, leader.outcomes),
+    }
+  })
+}
+
+// The outages were timed for the scenario's own schedule, so they go with it.
+fn with_schedule(scenario: Scenario, take proposals: List<Proposal>) -> Scenario {
+  Scenario { ..scenario, proposals, outages: [] }
+}
+
+// Round numbers from 100 round trips, where proposals seldom meet, down to a fifth of one.
+fn mean_gaps(round_trip: Duration) -> List<Duration> {
+  scale = max(round_trip, 1ms)
+  var gaps = List<Duration>(), power = 1us
+  while power <= scale * 100 {
+    gaps.extend([power, power * 2, power * 5])
+    power = power * 10
+  }
+
+  gaps.filter(gap => scale / 5 <= gap <= scale * 100).reversed()
+}
+
+// Proposals come independently of each other, and from each client alike.
+fn random_schedule(
+  clients: Size,
+  mean_gap: Duration,
+  count: SampleSize,
+  seed: Int,
+) -> List<Proposal> {
+  var rng = random.stream(seed, schedule_stream)
+  var proposals = List<Proposal>(), at = 0ms
+  for _ in 0..count {
+    proposals.push(Proposal { at, client: rng.below(clients), text: "" })
+    seconds = -mean_gap.float_seconds() * (1.0 - rng.float()).ln()
+    at += Duration.from_float_seconds(seconds) else panic("a gap is under 37 times the mean")
+  }
+
+  proposals
+}

@@ -1,0 +1,26 @@
+import ./latency { Comparison, Summary }
+
+test "the table of contention says what its figures leave out" {
+  fast = Summary { mean: 60ms, p95: 190ms }
+  leader = Summary { mean: 80ms, p95: 90ms }
+  levels = [
+    Level {
+      mean_gap: 20s,
+      slots: 8,
+      recovered_slots: 1,
+      latency: Comparison { fast, leader, left_out: 2 },
+    },
+    Level { mean_gap: 50ms, slots: 8, recovered_slots: 0, latency: none },
+  ]
+  expect rising_contention(levels, 8) == """
+    Latency as contention grows, with 8 proposals at random times in each row:
+      Per second  Slots recovered  Fast mean      p95  Leader mean     p95         Quicker
+      0.05                  12.5%     60.0ms  190.0ms       80.0ms  90.0ms  fast by 20.0ms
+      20                     0.0%
+      At 0.05 per second, the figures leave out 2 that didn't win both ways.
+      At 20 per second, the figures leave out 8 that didn't win both ways.
+
+    """
+}
+
+expect quicker(60ms, 60ms) == "neither"
