@@ -21,6 +21,13 @@ pub fn Client.pick_slot(edit self, value: Value) -> SlotId {
 
 // Notes news of a slot. A value may only be proposed again once this says that it has lost.
 pub fn Client.hear(edit self, slot: SlotId, decision: Vote?) -> Verdict? {
+  claim if (old @waiting).get(slot) is some(own) and decision is some(vote) {
+    result == some(if vote.value == own { Verdict.won(own) } else { Verdict.lost(own) })
+      and not @waiting.has(slot)
+  } else {
+    result is none
+  }
+
   @next_slot = max(@next_slot, slot + 1)
   winner = (try decision).value
   own = try @waiting.swap_remove(slot)

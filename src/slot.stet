@@ -144,10 +144,14 @@ pub fn Slot.votes(self) -> List<Vote> {
 }
 
 pub fn Slot.voters_for(self, vote: Vote) -> List<VoterId> {
+  claim result.size == range_list(0, @voters.size).count(id => @history().has_voted(id, vote))
+
   List.filled_by(@quorums.voters, id => id).filter(id => @sent.has(:voted(id, vote)))
 }
 
 // The earliest vote that a quorum cast, whether or not any node has found out.
 pub fn Slot.decision(self) -> Vote? {
+  claim if result is some(vote) { @history().is_decided(vote) }
+
   @votes().first_where(vote => @voters_for(vote).size >= @quorums.needed_in(vote.round))
 }
