@@ -11,4 +11,25 @@
 3. Quorum sizes are refused unless any two fast quorums and any classic quorum must share a voter.
 4. A slot only decides a value that a client proposed for it.
 5. No proposal is decided in two slots, and a client only counts a win that really happened.
-6. The same scenario always gives the same report.
+6. The same scenario and options always give the same report.
+
+## Other rules
+- A schedule doesn't name slots. A client uses the one after all that it has used or heard of.
+- Two proposals with the same text are still two proposals, and can collide.
+- A client gives up at its first timeout after its patience runs out. It doesn't move the value to
+  another slot, since it may still win this one. Through a leader, patience covers the whole proposal.
+- The coordinator starts recovery once the votes that it has heard rule out every fast quorum, or when
+  a client times out.
+- Classic recovery goes by the promises alone, so it may keep a value that the split had ruled out.
+- When any value is safe, recovery picks the one with the most reported votes, and a tie goes to the
+  first voter's. With no votes, it picks the value of the client that timed out.
+- A voter keeps its votes and promises through an outage. The coordinator keeps only each slot's round
+  number, and the leader also keeps which slot it gave each proposal.
+- The leader gets its best case: it has its promises in advance, needs only a majority whatever
+  `quorums` says, and its clients learn straight from the votes.
+- Nodes take no time to work, and links never fill up.
+- Means and p95s leave out a proposal that either way gave up on, and the report says so.
+- The rising rates run from about one proposal in 100 round trips to about five in each. Those runs draw
+  on all clients alike, and have the scenario's jitter and loss, but not its outages.
+- A delay or jitter can be up to an hour and any other time up to a year, in whole microseconds, so
+  that the simulated clock stays in range. A scenario with control characters is refused.
