@@ -56,6 +56,7 @@ pub proof fn share_a_voter<T: Exact>(
     in_fast(voter) and in_other_fast(voter) and in_classic(voter)
   }
 
+  // The fast quorums have so many voters in common that the classic quorum can't miss them all.
   count_both(voters, in_fast, in_other_fast)
   counts_overlap(voters, voter => in_fast(voter) and in_other_fast(voter), in_classic)
 }

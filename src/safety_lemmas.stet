@@ -23,30 +23,11 @@ pub proof fn decision_was_asked_for(history: History, vote: Vote) {
 }
 
 // What's decided stays decided, and what's impossible stays impossible.
-proof fn outcomes_last(history: History, later: History) {
-  require history.leads_to(later)
-  claim every vote: Vote {
-    if history.is_decided(vote) { later.is_decided(vote) }
-  }
-
-  claim every vote: Vote {
-    if later.is_possible(vote) { history.is_possible(vote) }
-  } by {
-    count_implies(
-      range_list(0, history.voters.size),
-      id => later.may_back(id, vote),
-      id => history.may_back(id, vote),
-    )
-  }
-}
-
 proof fn truth_lasts(history: History, later: History) {
   require history.leads_to(later)
   claim every message: Message {
     if history.is_true(message) { later.is_true(message) }
   }
-
-  outcomes_last(history, later)
 }
 
 pub proof fn knowledge_lasts(history: History, later: History) {
@@ -54,8 +35,6 @@ pub proof fn knowledge_lasts(history: History, later: History) {
   claim every learner: Learner {
     if history.explains_learner(learner) { later.explains_learner(learner) }
   }
-
-  outcomes_last(history, later)
 }
 
 proof fn coordinator_stays_explained(
@@ -67,8 +46,6 @@ proof fn coordinator_stays_explained(
   require history.leads_to(later), history.sends(reply, later), reply is not some(:accept(_))
   require history.explains_coordinator(node)
   claim later.explains_coordinator(node)
-
-  knowledge_lasts(history, later)
 }
 
 // Anything true may be sent, but a round mustn't get two values, and votes need their voter.
@@ -97,9 +74,9 @@ pub proof fn client_step(history: History, later: History, value: Value, node: C
   claim history.leads_to(later) and later.is_sound() and later.explains_coordinator(node)
 
   sending_is_sound(history, later, :propose(value))
-  coordinator_stays_explained(history, later, :propose(value), node)
 }
 
+// This and the other `_after` functions run a node's real rules on a copy, for a lemma to refer to.
 fn voter_after(take node: Voter, id: VoterId, message: Message) -> (Voter, Message?) {
   reply = node.receive(id, message)
   (node, reply)
@@ -120,14 +97,9 @@ pub proof fn voter_step(
   require history.sends(reply, later)
   claim history.leads_to(later) and later.is_sound() and later.explains_coordinator(node)
 
-  prove history.is_true(message)
-  prove history.leads_to(later)
-
   truth_lasts(history, later)
   prove later.voters_remember()
   prove later.voters_vote_once()
-  prove if reply is some(sent) { later.is_true(sent) }
-  prove later.all_are_true()
   coordinator_stays_explained(history, later, reply, node)
 }
 
@@ -139,23 +111,6 @@ fn learner_after(take node: Learner, quorums: Quorums, message: Message) -> Lear
 pub proof fn learner_step(history: History, node: Learner, message: Message) {
   require history.is_sound(), history.explains_learner(node), history.sent.has(message)
   claim history.explains_learner(learner_after(node, history.quorums, message))
-
-  prove history.is_true(message)
-
-  next = learner_after(node, history.quorums, message)
-  if message is :voted(_, vote) {
-    count_by_report(next.heard, report => report == :voted(vote), id => history.has_voted(id, vote))
-  }
-}
-
-proof fn count_by_report(reports: [Report], f: fn(Report) -> Bool, g: fn(Int) -> Bool) {
-  require every id, report in reports {
-    if f(report) { g(id) }
-  }
-
-  claim reports.count(f) <= range_list(0, reports.size).count(g)
-
-  if reports.size > 0 { count_by_report(reports[..reports.size - 1], f, g) }
 }
 
 fn coordinator_after(
@@ -225,7 +180,6 @@ proof fn choice_is_safe(
   claim earlier.value == choice.value
 
   // One of the voters that may back the earlier vote has reported.
-  ids = range_list(0, reports.size)
   count_by_position(reports, id => history.may_back(id, earlier), report => allows(report, earlier))
   counts_overlap(reports, report => allows(report, earlier), report => report != :silent)
   if choice.reason is :earlier_recovery(latest_round) {
@@ -236,14 +190,6 @@ proof fn choice_is_safe(
     prove earlier.round == fast_round
     prove recovery.could_have_won(history.quorums, reports, earlier.value)
   }
-}
-
-proof fn count_implies(ids: [Int], f: fn(Int) -> Bool, g: fn(Int) -> Bool) {
-  require every id in ids {
-    if f(id) { g(id) }
-  }
-
-  claim ids.count(f) <= ids.count(g)
 }
 
 proof fn count_by_position(reports: [Report], f: fn(Int) -> Bool, g: fn(Report) -> Bool) {
