@@ -1,5 +1,6 @@
 import ./latency { Summary }
 import ./scenario_file
+import ./slot { Node }
 import ./worlds { two_coasts }
 
 expect mean_gaps(80ms) == [5s, 2s, 1s, 500ms, 200ms, 100ms, 50ms, 20ms]
@@ -9,6 +10,32 @@ test "a lone proposal meets no faults" {
   scenario = scenario_file.parse(two_coasts + "jitter 9ms\nloss 100%\ndown coordinator from 0ms")
   (fast, leader) = alone(scenario, 0, :classic)
   expect fast.win?.latency == 60ms and leader.win?.latency == 80ms
+}
+
+// How long after `asker` writes to the voters a client knows that `quorum` of them have voted. It
+// hears that from the voters or from the coordinator, whichever is sooner.
+fn time_to_learn(scenario: Scenario, asker: Node, quorum: Size, client: Node) -> Duration {
+  direct = vote_arrivals(scenario, asker, client)[quorum - 1]
+  relayed = vote_arrivals(scenario, asker, :coordinator)[quorum - 1]
+  min(direct, relayed + scenario.delay(:coordinator, client))
+}
+
+fn vote_arrivals(scenario: Scenario, asker: Node, to: Node) -> List<Duration> {
+  voters = List.filled_by(scenario.voters.size, id => Node.voter(id))
+  voters.map(voter => scenario.delay(asker, voter) + scenario.delay(voter, to)).sorted()
+}
+
+test "a lone proposal takes what its delays add up to" (seed: u32, mode: RecoveryMode) {
+  scenario = Scenario { ..worlds.stormy(seed), timeout: 1s }  // longer than any round trip
+  majority = scenario.voters.size / 2 + 1
+  for id in 0..scenario.clients.size {
+    client = Node.client(id)
+    (fast, leader) = alone(scenario, id, mode)
+    expect fast.win?.latency == time_to_learn(scenario, client, scenario.quorums.fast, client)
+    expect leader.win?.latency
+      == scenario.delay(client, :coordinator)
+        + time_to_learn(scenario, :coordinator, majority, client)
+  }
 }
 
 test "a random schedule keeps its pace, and shares it among the clients" {

@@ -1,6 +1,8 @@
 // These tests run the real main on a simulated machine.
 import server/scenarios { CommandResult, run_command, write_file }
-import ./worlds { collision, two_coasts }
+import ./worlds { collision, far_voter, two_coasts }
+
+const offices: Str = embed "../scenarios/offices.txt"
 
 fn with_tool(scene: fn()) {
   scenarios.run(main, autostart: false, files: [("coasts", two_coasts + collision)], scene)
@@ -40,6 +42,41 @@ test "recovery can be coordinated" with scenarios {
   with_tool(() => {
     expect run_command("coasts --recovery coordinated").stdout
       .contains("At 40.0ms the coordinator picks #1")
+  })
+}
+
+// These were worked out from the delays. For vera, the fourth nearest voter is Tokyo, at 74 + 74,
+// and the leader's third vote comes by way of Oregon, at 34 + 60 + 35.
+test "each client's lone proposal has its own figures" with scenarios {
+  with_tool(() => {
+    expect run_command("--samples 1", input: offices).stdout.contains("""
+      Latency of a lone proposal, with no jitter, loss or outage:
+        Client               Fast   Leader           Quicker
+        vera in virginia  148.0ms  129.0ms  leader by 19.0ms
+        omar in oregon    120.0ms  129.0ms     fast by 9.0ms
+        dara in dublin    122.0ms  120.0ms   leader by 2.0ms
+        taro in tokyo     148.0ms  209.0ms    fast by 61.0ms
+        mira in mumbai    186.0ms  188.0ms     fast by 2.0ms
+
+
+      """)
+  })
+}
+
+test "a lone proposal that times out gets the recovery that was asked for" with scenarios {
+  (options, row) = each(
+    ("", "ann in home  70.0ms  20.0ms  leader by 50.0ms"),
+    ("--recovery coordinated", "ann in home  50.0ms  20.0ms  leader by 30.0ms"),
+  )
+  with_tool(() => {
+    expect run_command("--samples 1 {options}", input: far_voter).stdout.contains(row)
+  })
+}
+
+test "a lone proposal that was given up isn't compared" with scenarios {
+  with_tool(() => {
+    expect run_command("--samples 1", input: far_voter + "patience 30ms").stdout
+      .contains("ann in home  gave up  20.0ms\n")
   })
 }
 

@@ -22,6 +22,21 @@ pub const two_coasts = """
 
 pub const collision = "propose 0ms ann tea\npropose 0ms bob coffee\n"
 
+// The fast quorum needs the far voter, so the client always times out first, at 30ms. Recovery then
+// takes two round trips of 20ms, or one if it's coordinated. A leader needs just one in all.
+pub const far_voter = """
+  voter n1 near
+  voter n2 near
+  voter f1 far
+  client ann home
+  coordinator home
+  delay home near 10ms
+  delay home far 100ms
+  delay near far 100ms
+  timeout 30ms
+
+  """
+
 pub fn latencies(run: Run) -> List<Duration?> { run.outcomes.map(outcome => outcome.win?.latency) }
 
 // A busy schedule on a bad network. Every outage ends, so every proposal should win in the end.
