@@ -1,4 +1,4 @@
-import ./latency { Summary }
+import ./latency { Comparison, Summary }
 import ./scenario_file
 import ./slot { Node }
 import ./worlds { two_coasts }
@@ -44,6 +44,15 @@ test "a random schedule keeps its pace, and shares it among the clients" {
   expect 450 < proposals.count(proposal => proposal.client == 0) < 550
 }
 
+// It's the short gaps that collide. Of independent arrivals, 9.5% come within a tenth of the mean
+// gap, and 63.2% within all of it.
+test "a random schedule bunches as independent arrivals do" {
+  proposals = random_schedule(2, 10ms, 10_001, 1)
+  gaps = List.filled_by(10_000, at => proposals[at + 1].at - proposals[at].at)
+  expect 850 < gaps.count(gap => gap < 1ms) < 1050
+  expect 6170 < gaps.count(gap => gap < 10ms) < 6470
+}
+
 test "contention slows the fast path, and not the leader" {
   levels = sweep(scenario_file.parse(two_coasts), :classic, 200, 1)
   for level in levels {
@@ -54,4 +63,52 @@ test "contention slows the fast path, and not the leader" {
   expect quietest.latency is some(quiet) and 60ms <= quiet.fast.mean < 65ms
   expect busiest.latency is some(busy) and busy.fast.mean > 80ms
   expect busiest.recovered_slots > 10 * quietest.recovered_slots
+}
+
+// Nothing collides here. The fast path takes two hops, and the leader three.
+const triangle = """
+  voter v a
+  client ann b
+  coordinator c
+  delay a b 10ms
+  delay b c 10ms
+  delay c a 10ms
+  timeout 1s
+
+  """
+
+fn comparisons(text: Str) -> List<Comparison> {
+  levels = sweep(scenario_file.parse(text), :classic, 1000, 1)
+  expect not levels.is_empty()
+  levels.map(level => level.latency else panic("some proposals win both ways"))
+}
+
+// A hop takes 10ms to 20ms. So 95% of pairs of hops take under 36.8ms, and of triples 53.3ms.
+test "at every rate, each hop has the scenario's jitter" {
+  for both in comparisons(triangle + "jitter 10ms") {
+    expect 29500us < both.fast.mean < 30500us and 36ms < both.fast.p95 < 37600us
+    expect 44500us < both.leader.mean < 45500us and 52500us < both.leader.p95 < 54100us
+  }
+}
+
+// A client only tries once here. A vote reaches it in one hop or two, 1 - 0.2 * 0.36 of the time.
+// So 74.2% win the fast way, 59.4% win through the leader, and 44.1% do both.
+test "at every rate, both ways have the scenario's loss" {
+  for both in comparisons(triangle + "loss 20%\npatience 1s") { expect 510 < both.left_out < 610 }
+}
+
+test "each rate shows what its schedule would give as the scenario's own" (
+  seed: u32,
+  mode: RecoveryMode,
+) {
+  scenario = worlds.stormy(seed)
+  rng = random.stream(seed, network_stream)
+  for level in sweep(scenario, mode, 4, seed) {
+    proposals = random_schedule(scenario.clients.size, level.mean_gap, 4, seed)
+    own = Scenario { ..scenario, proposals, outages: [] }
+    fast = fast_run.run(own, mode, rng)
+    expect level.latency == latency.compare(fast.outcomes, leader_run.run(own, rng).outcomes)
+    expect level.slots == fast.slots.size
+    expect level.recovered_slots == fast.slots.count(record => record.state.coordinator.round > 0)
+  }
 }

@@ -8,6 +8,12 @@ fn with_tool(scene: fn()) {
   scenarios.run(main, autostart: false, files: [("coasts", two_coasts + collision)], scene)
 }
 
+// Returns the report's last table.
+fn rising_rates(options: Str, scenario: Str) -> Text {
+  output = run_command(options, input: scenario).stdout
+  output.split_text("\n\n").last() else panic("a split has at least one part")
+}
+
 test "a scenario comes from a file or from standard input" with scenarios {
   with_tool(() => {
     result = run_command("coasts")
@@ -77,6 +83,46 @@ test "a lone proposal that was given up isn't compared" with scenarios {
   with_tool(() => {
     expect run_command("--samples 1", input: far_voter + "patience 30ms").stdout
       .contains("ann in home  gave up  20.0ms\n")
+  })
+}
+
+// One client never collides with itself, so every proposal at every rate fares like a lone one.
+test "the rising rates get the recovery that was asked for" with scenarios {
+  (options, figures) = each(
+    ("", "100.0%     70.0ms  70.0ms       20.0ms  20.0ms  leader by 50.0ms"),
+    ("--recovery coordinated", "100.0%     50.0ms  50.0ms       20.0ms  20.0ms  leader by 30.0ms"),
+  )
+  var table = """
+    Latency as contention grows, with 20 proposals at random times in each row:
+      Per second  Slots recovered  Fast mean     p95  Leader mean     p95           Quicker
+
+    """
+  for rate in ["0.05", "0.1", "0.2", "0.5", "1", "2", "5", "10", "20"] {
+    table += "  {rate.pad_end(21)}{figures}\n"
+  }
+
+  with_tool(() => {
+    expect rising_rates("--samples 20 {options}", far_voter) == table
+  })
+}
+
+test "the rising rates follow the seed and the number of samples" with scenarios {
+  with_tool(() => {
+    expect rising_rates("--samples 20 --seed 7", two_coasts)
+      != rising_rates("--samples 20 --seed 8", two_coasts)
+
+    // A single proposal has nothing to collide with, at any of the eight rates.
+    expect rising_rates("--samples 1", two_coasts).count("0.0%     60.0ms  60.0ms") == 8
+  })
+}
+
+test "the rising rates have the scenario's jitter and loss, but not its schedule" with scenarios {
+  with_tool(() => {
+    calm = rising_rates("--samples 20", two_coasts)
+    expect rising_rates("--samples 20", two_coasts + "jitter 5ms") != calm
+    expect rising_rates("--samples 20", two_coasts + "loss 20%") != calm
+    expect rising_rates("--samples 20", two_coasts + collision + "down coordinator from 0ms")
+      == calm
   })
 }
 
