@@ -6,12 +6,43 @@ pub data Summary { mean: Duration, p95: Duration }
 // So that like is compared with like, the summaries only cover the proposals that won both ways.
 pub data Comparison { fast: Summary, leader: Summary, left_out: Int }
 
+// One run's latencies, for those of the first `count` proposals that won in the other run too.
+spec fn shared_times(run: [Outcome], other: [Outcome], count: Int) -> [Duration] {
+  if count <= 0 { return [] }
+
+  earlier = shared_times(run, other, count - 1)
+  if run.get(count - 1)?.win is some(win) and other.get(count - 1)?.win is not none {
+    earlier + [win.latency]
+  } else {
+    earlier
+  }
+}
+
+// The mean is in whole microseconds, and the p95 is the shortest time that covers 95% of them.
+spec fn Summary.describes(self, times: [Duration]) -> Bool {
+  times.size > 0
+    and @mean.micros() == times.sum(time => time.micros()) / times.size
+    and 100 * times.count(time => time <= @p95) >= 95 * times.size
+    and 100 * times.count(time => time < @p95) < 95 * times.size
+}
+
 // Returns none if no proposal won both ways.
 pub fn compare(fast: [Outcome], leader: [Outcome]) -> Comparison? {
   require fast.size == leader.size
+  claim if result is some(both) {
+    both.fast.describes(shared_times(fast, leader, fast.size))
+      and both.leader.describes(shared_times(leader, fast, fast.size))
+      and both.left_out == fast.size - shared_times(fast, leader, fast.size).size
+  } else {
+    shared_times(fast, leader, fast.size).is_empty()
+  }
 
   var fast_times = List<Duration>(), leader_times = List<Duration>()
   for value, outcome in fast {
+    invariant fast_times == shared_times(fast, leader, value)
+    invariant leader_times == shared_times(leader, fast, value)
+    invariant fast_times.size == leader_times.size
+
     if outcome.win is some(fast_win) and leader[value].win is some(leader_win) {
       fast_times.push(fast_win.latency)
       leader_times.push(leader_win.latency)
@@ -26,6 +57,8 @@ pub fn compare(fast: [Outcome], leader: [Outcome]) -> Comparison? {
 }
 
 fn summarize(times: [Duration]) -> Summary? {
+  claim if result is some(summary) { summary.describes(times) } else { times.is_empty() }
+
   if times.is_empty() { return none }
 
   var total: i128 = 0
