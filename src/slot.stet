@@ -135,15 +135,43 @@ fn record(edit sent: Set<Message>, reply: Message?) -> Reply? {
 
 // The different votes that were cast, in order of round and then of value.
 pub fn Slot.votes(self) -> List<Vote> {
+  claim every vote: Vote {
+    result.has(vote) == any id: VoterId { @sent.has(:voted(id, vote)) }
+  }
+
+  claim every later in 0..result.size {
+    every at in 0..later {
+      (result[at].round, result[at].value) < (result[later].round, result[later].value)
+    }
+  }
+
+  // The report goes through the rounds as far as the coordinator's.
+  claim every vote in result { vote.round <= @coordinator.round }
+
   var votes = List<Vote>()
   for message in @sent {
+    invariant every vote in votes {
+      any id: VoterId { @sent.has(:voted(id, vote)) }
+    }
+
+    invariant every id: VoterId, vote: Vote {
+      if @sent.has(:voted(id, vote)) { votes.has(vote) or _rest.has(:voted(id, vote)) }
+    }
+
+    invariant every later in 0..votes.size {
+      every at in 0..later { votes[at] != votes[later] }
+    }
+
     if message is :voted(_, vote) { votes.push_unique(vote) }
   }
 
   votes.sorted_by(vote => (vote.round, vote.value))
 }
 
+// The voters that cast this vote, each once and in order.
 pub fn Slot.voters_for(self, vote: Vote) -> List<VoterId> {
+  claim every id: VoterId { result.has(id) == @sent.has(:voted(id, vote)) }
+  claim every at in 1..result.size { result[at - 1] < result[at] }
   claim result.size == range_list(0, @voters.size).count(id => @history().has_voted(id, vote))
 
   List.filled_by(@quorums.voters, id => id).filter(id => @sent.has(:voted(id, vote)))
@@ -152,6 +180,16 @@ pub fn Slot.voters_for(self, vote: Vote) -> List<VoterId> {
 // The earliest vote that a quorum cast, whether or not any node has found out.
 pub fn Slot.decision(self) -> Vote? {
   claim if result is some(vote) { @history().is_decided(vote) }
+  claim every vote: Vote {
+    if @history().is_decided(vote) { result is some(earliest) and earliest.round <= vote.round }
+  }
 
-  @votes().first_where(vote => @voters_for(vote).size >= @quorums.needed_in(vote.round))
+  votes = @votes()
+  prove every vote: Vote {
+    if @history().is_decided(vote) { votes.has(vote) }
+  } by {
+    count_range(range_list(0, @voters.size), id => @history().has_voted(id, vote))
+  }
+
+  votes.first_where(vote => @voters_for(vote).size >= @quorums.needed_in(vote.round))
 }
