@@ -47,3 +47,24 @@ test "a client that gives up doesn't propose again, since its value may have won
 test "in a storm, each proposal is decided exactly once" (seed: u32, mode: RecoveryMode) {
   worlds.expect_each_decided_once(run(worlds.stormy(seed), mode, random.new(seed)))
 }
+
+test "where clients give up, a proposal only moves on from slots that it lost" (
+  seed: u32,
+  mode: RecoveryMode,
+) {
+  played = run(worlds.hopeless(seed), mode, random.new(seed))
+  worlds.expect_none_decided_twice(played)
+  for value, outcome in played.outcomes {
+    tried = played.slots.filter(record => record.state.sent.has(:propose(value)))
+    expect tried.size == outcome.slots_lost + 1
+    for record in tried[..outcome.slots_lost] {
+      expect worlds.winning_votes(record.state).any(vote => vote.value != value)
+    }
+  }
+}
+
+test "hopeless storms leave slots undecided, and wins unnoticed" {
+  mode = each(RecoveryMode.all)
+  runs = List.filled_by(100, seed => run(worlds.hopeless(u32(seed)), mode, random.new(seed)))
+  worlds.expect_every_ending(runs)
+}

@@ -24,3 +24,12 @@ test "nothing is decided without the leader" {
 test "in a storm, each proposal is decided exactly once" (seed: u32) {
   worlds.expect_each_decided_once(run(worlds.stormy(seed), random.new(seed)))
 }
+
+test "where clients give up, no proposal is decided twice" (seed: u32) {
+  worlds.expect_none_decided_twice(run(worlds.hopeless(seed), random.new(seed)))
+}
+
+test "hopeless storms leave slots undecided, and wins unnoticed" {
+  runs = List.filled_by(100, seed => run(worlds.hopeless(u32(seed)), random.new(seed)))
+  worlds.expect_every_ending(runs)
+}

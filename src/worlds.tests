@@ -1,8 +1,10 @@
 // Scenarios and checks that several tests share.
 import random
+import ./messages { Value, Vote }
 import ./outcome { Run }
 import ./scenario { Scenario }
 import ./scenario_file
+import ./slot { Slot }
 
 // Each client is 0ms from two of the four voters, so proposals at the same time split them evenly.
 // Both kinds of quorum are 3.
@@ -60,6 +62,58 @@ pub fn stormy(seed: u32) -> Scenario {
 
   for _ in 0..rng.below(12) { text += "propose {rng.below(400)}ms c{rng.below(3)} x\n" }
   scenario_file.parse(text)
+}
+
+// The same storm, but some outages never end, and clients soon give up.
+pub fn hopeless(seed: u32) -> Scenario {
+  var scenario = stormy(seed), rng = random.stream(seed, 1)
+  scenario.patience = rng.between(1, 600) * 1ms
+  for edit outage in scenario.outages {
+    if rng.chance(0.5) { outage.until = none }
+  }
+
+  scenario
+}
+
+// Counts the votes afresh from a slot's messages, and returns those that had a quorum.
+pub fn winning_votes(slot: Slot) -> List<Vote> {
+  var tally = Map<Vote, Int>()
+  for message in slot.sent {
+    if message is :voted(_, vote) { tally.increment(vote) }
+  }
+
+  tally.keys().filter(vote => {
+    tally[vote] >= if vote.round == 0 { slot.quorums.fast } else { slot.quorums.classic }
+  })
+}
+
+fn slots_won_by(run: Run, value: Value) -> List<Int> {
+  List
+    .filled_by(run.slots.size, id => id)
+    .filter(id => winning_votes(run.slots[id].state).any(vote => vote.value == value))
+}
+
+// A proposal whose client gave up may have been decided or not.
+pub fn expect_none_decided_twice(run: Run) {
+  for value, outcome in run.outcomes {
+    won = slots_won_by(run, value)
+    expect won.size <= 1
+    if outcome.win is some(win) { expect won == [win.slot] }
+  }
+}
+
+// Storms that never went wrong would show nothing, so a tenth of them have to have each ending.
+pub fn expect_every_ending(runs: [Run]) {
+  enough = runs.size / 10
+  expect runs.count(run => run.outcomes.any(outcome => outcome.win is not none)) > enough
+  expect runs.count(run => run.slots.any(record => winning_votes(record.state).is_empty())) > enough
+  expect runs.count(has_unnoticed_win) > enough
+}
+
+fn has_unnoticed_win(run: Run) -> Bool {
+  any value, outcome in run.outcomes {
+    outcome.win is none and not slots_won_by(run, value).is_empty()
+  }
 }
 
 // Checks the clients' beliefs against the votes that were really cast.
