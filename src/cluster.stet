@@ -3,9 +3,10 @@
 import random
 import ./client { SlotId }
 import ./coordinator { RecoveryMode }
-import ./messages { Message, Vote }
+import ./messages { Message, Value, Vote }
 import ./network { Network }
 import ./outcome { SlotRecord }
+import ./placement { all_lead_to }
 import ./scenario { Scenario }
 import ./slot { ClientId, Node, Reply, Slot }
 
@@ -15,6 +16,7 @@ pub type Cluster<Own> {
   blank: Slot,
   pub slots: List<SlotRecord>,
 }
+  claim @blank.sent.is_empty()
 
 type Event<Own> = arrival(Envelope) | coordinator_crash | own(Own)
 data Envelope { slot: SlotId, message: Message, from: Node, to: Node }
@@ -45,9 +47,24 @@ pub fn Cluster.schedule(edit self, at: Duration, take event: Own) {
   @network.schedule(at, :own(event))
 }
 
-// Makes sure that a slot exists.
-pub fn Cluster.open(edit self, slot: SlotId) {
-  while @slots.size <= slot { @slots.push(SlotRecord { state: @blank }) }
+// Puts a value in a slot, which may be a new one, so that its client can send it.
+pub fn Cluster.propose(edit self, slot: SlotId, value: Value) {
+  claim placement.adds_proposal(old @slots, @slots, slot, value)
+
+  while @slots.size <= slot {
+    invariant @slots.size >= (old @slots).size
+    invariant every id, record in @slots {
+      if id < (old @slots).size {
+        identical(record, (old @slots)[id])
+      } else {
+        record.state.sent.is_empty()
+      }
+    }
+
+    @slots.push(SlotRecord { state: @blank })
+  }
+
+  @slots[slot].state.propose(value)
 }
 
 pub fn Cluster.send(edit self, slot: SlotId, message: Message, from: Node, to: Node) {
@@ -68,21 +85,34 @@ fn Cluster.send_to_clients(edit self, slot: SlotId, message: Message, from: Node
 
 // Runs until there's something for the caller to handle. Returns none once all is quiet.
 pub fn Cluster.next(edit self) -> Notice<Own>? {
+  claim all_lead_to(old @slots, @slots)
+  claim if result is some(:heard(_, slot, some(vote))) {
+    slot < @slots.size and @slots[slot].state.has_decided(vote.value)
+  }
+
   loop {
+    invariant all_lead_to(old @slots, @slots)
+
     match take (try @network.next()) {
       :own(event) => return :own(event)
-      :coordinator_crash => for edit record in @slots { record.state.restart_coordinator() }
+      :coordinator_crash => @restart_coordinator()
       :arrival(Envelope { slot, message, from, to }) => {
         @deliver(slot, message, from, to)
-        if to is :client(id) {
-          return :heard(id, slot, @slots[slot].state.clients[id].decision)
-        }
+        if to is :client(id) { return :heard(id, slot, @slots[slot].state.known_to(id)) }
       }
     }
   }
 }
 
+fn Cluster.restart_coordinator(edit self) {
+  claim all_lead_to(old @slots, @slots)
+
+  for edit record in @slots { record.state.restart_coordinator() }
+}
+
 pub fn Cluster.deliver(edit self, slot: SlotId, message: Message, from: Node, to: Node) {
+  claim all_lead_to(old @slots, @slots)
+
   reply = @slots[slot].deliver(message, to, @network.now) else return
   @route(slot, reply, to, from)
 }

@@ -40,8 +40,7 @@ pub fn run(scenario: Scenario, mode: RecoveryMode, take rng: random.Rng) -> Run 
 
 fn FastRun.propose(edit self, value: Value) {
   slot = @clients[@scenario.proposals[value].client].pick_slot(value)
-  @cluster.open(slot)
-  @cluster.slots[slot].state.propose(value)
+  @cluster.propose(slot, value)
   @ask_voters(Attempt { value, slot, since: @cluster.now() })
 }
 

@@ -7,6 +7,7 @@ import ./client { SlotId }
 import ./cluster { Cluster }
 import ./messages { Value }
 import ./outcome { Outcome, Run, Win }
+import ./placement { none_is_decided_twice, only_losers_move, wins_are_real }
 import ./quorums { Quorums }
 import ./scenario { Scenario }
 import ./slot { ClientId, Slot }
@@ -20,8 +21,13 @@ type LeaderRun {
   assigned: Map<Value, SlotId> = Map(),  // This survives the leader's crashes.
   outcomes: List<Outcome>,
 }
+  claim only_losers_move(@cluster.slots, @assigned)
+  claim wins_are_real(@cluster.slots, @outcomes)
 
 pub fn run(scenario: Scenario, take rng: random.Rng) -> Run {
+  claim none_is_decided_twice(result.slots)
+  claim wins_are_real(result.slots, result.outcomes)
+
   with_majority = Scenario { ..scenario, quorums: Quorums.usual(scenario.voters.size) }
   var world = LeaderRun {
     scenario,
@@ -40,6 +46,7 @@ pub fn run(scenario: Scenario, take rng: random.Rng) -> Run {
     }
   }
 
+  proof placement.only_the_latest_can_win(world.cluster.slots, world.assigned)
   Run { slots: world.cluster.slots, outcomes: world.outcomes }
 }
 
@@ -62,7 +69,7 @@ fn LeaderRun.lead(edit self, value: Value) {
   if not @assigned.has(value) {
     slot = @assigned.size
     @assigned[value] = slot
-    @cluster.open(slot)
+    @cluster.propose(slot, value)
     prepare_at_once(edit @cluster.slots[slot].state, value)
   }
 
@@ -72,15 +79,20 @@ fn LeaderRun.lead(edit self, value: Value) {
 
 // A real leader collects promises for all of its slots in advance, so here they take no time.
 fn prepare_at_once(edit slot: Slot, value: Value) {
-  slot.propose(value)
+  claim (old slot).leads_to(slot)
+
   prepare = slot.deliver(:propose(value), :coordinator) else panic("a new slot opens a round")
   for id in 0..slot.quorums.voters {
+    invariant (old slot).leads_to(slot)
+
     promise = slot.deliver(prepare.message, :voter(id)) else panic("a new voter promises")
     _ = slot.deliver(promise.message, :coordinator)
   }
 }
 
 fn LeaderRun.learn(edit self, client: ClientId, slot: SlotId, value: Value) {
+  proved require slot < @cluster.slots.size and @cluster.slots[slot].state.has_decided(value)
+
   if client == @scenario.proposals[value].client and @waiting.swap_remove(value) {
     @outcomes[value].win = Win { slot, latency: @waited(value) }
   }

@@ -24,6 +24,8 @@ pub type Action =
   | chose(reports: List<Report>, Choice)
 
 pub fn SlotRecord.deliver(edit self, message: Message, to: Node, now: Duration) -> Reply? {
+  claim (old @state).leads_to(@state)
+
   round_before = @state.coordinator.round
   reply = try @state.deliver(message, to)
 

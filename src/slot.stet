@@ -39,6 +39,65 @@ spec fn history_of(quorums: Quorums, voters: List<Voter>, sent: Set<Message>) ->
   History { quorums, voters, sent: SpecSet.of(sent.keys()) }
 }
 
+pub spec fn Slot.has_proposal(self, value: Value) -> Bool { @sent.has(:propose(value)) }
+
+pub spec fn Slot.has_decided(self, value: Value) -> Bool {
+  opaque
+  any vote: Vote { @history().is_decided(vote) and vote.value == value }
+}
+
+pub spec fn Slot.has_rejected(self, value: Value) -> Bool {
+  any winner: Value { @has_decided(winner) and winner != value }
+}
+
+pub spec fn Slot.keeps_decisions(self, later: Slot) -> Bool {
+  every value: Value {
+    if @has_decided(value) { later.has_decided(value) }
+  }
+}
+
+// The nodes of a slot never make up a proposal, or undo a decision.
+pub spec fn Slot.leads_to(self, later: Slot) -> Bool {
+  @keeps_decisions(later)
+    and every value: Value { later.has_proposal(value) == @has_proposal(value) }
+}
+
+proof fn decisions_last(slot: Slot, later: Slot) {
+  require later.quorums == slot.quorums
+  require every message: Message {
+    if slot.sent.has(message) { later.sent.has(message) }
+  }
+
+  claim slot.keeps_decisions(later)
+
+  prove slot.voters.size == slot.quorums.voters
+  prove later.voters.size == slot.voters.size
+  prove every message: Message {
+    if slot.history().sent.has(message) { later.history().sent.has(message) }
+  }
+
+  prove every vote: Vote {
+    if slot.history().is_decided(vote) { later.history().is_decided(vote) }
+  } by {
+    safety.decision_lasts(slot.history(), later.history(), vote)
+  }
+}
+
+pub proof fn winner_was_proposed_and_never_loses(slot: Slot) {
+  claim every value: Value {
+    if slot.has_decided(value) { slot.has_proposal(value) and not slot.has_rejected(value) }
+  }
+
+  prove every a: Vote, b: Vote {
+    if slot.history().is_decided(a) and slot.history().is_decided(b) {
+      a.value == b.value and slot.has_proposal(a.value)
+    }
+  } by {
+    decides_at_most_one_value(slot, a, b)
+    decides_only_a_proposal(slot, a)
+  }
+}
+
 pub proof fn decides_at_most_one_value(slot: Slot, a: Vote, b: Vote) {
   require slot.history().is_decided(a), slot.history().is_decided(b)
   claim a.value == b.value
@@ -65,6 +124,8 @@ pub proof fn recovery_keeps_a_possible_winner(slot: Slot, value: Value, asked: V
 }
 
 pub fn Slot.new(quorums: Quorums, mode: RecoveryMode, clients: Size) -> Slot {
+  claim result.sent.is_empty()
+
   Slot {
     quorums,
     voters: List.filled(quorums.voters, Voter {}),
@@ -75,6 +136,12 @@ pub fn Slot.new(quorums: Quorums, mode: RecoveryMode, clients: Size) -> Slot {
 }
 
 pub fn Slot.propose(edit self, value: Value) {
+  claim every other: Value {
+    @has_proposal(other) == (other == value or (old self).has_proposal(other))
+  }
+
+  claim (old self).keeps_decisions(self) by { decisions_last(old self, self) }
+
   spec before = history_of(@quorums, @voters, @sent)
   @sent.add(:propose(value))
   spec after = history_of(@quorums, @voters, @sent)
@@ -84,6 +151,7 @@ pub fn Slot.propose(edit self, value: Value) {
 
 pub fn Slot.deliver(edit self, message: Message, to: Node) -> Reply? {
   require @sent.has(message)
+  claim (old self).leads_to(self) by { decisions_last(old self, self) }
 
   match to {
     :voter(id) => @deliver_to_voter(message, id)
@@ -95,7 +163,11 @@ pub fn Slot.deliver(edit self, message: Message, to: Node) -> Reply? {
   }
 }
 
-pub fn Slot.restart_coordinator(edit self) { @coordinator.restart(@quorums) }
+pub fn Slot.restart_coordinator(edit self) {
+  claim (old self).leads_to(self) by { decisions_last(old self, self) }
+
+  @coordinator.restart(@quorums)
+}
 
 fn Slot.deliver_to_voter(edit self, message: Message, id: VoterId) -> Reply? {
   proved require @sent.has(message)
@@ -131,6 +203,13 @@ fn Slot.deliver_to_client(edit self, message: Message, id: ClientId) {
 fn record(edit sent: Set<Message>, reply: Message?) -> Reply? {
   message = try reply
   Reply { message, is_repeat: not sent.add(message) }
+}
+
+// The decision, if this client has learned it.
+pub fn Slot.known_to(self, client: ClientId) -> Vote? {
+  claim if result is some(vote) { @has_decided(vote.value) }
+
+  @clients[client].decision
 }
 
 // The different votes that were cast, in order of round and then of value.
