@@ -4,7 +4,7 @@ import ./messages { Value, Vote }
 pub type SlotId = Size
 pub type Verdict = won(Value) | lost(Value)
 
-pub type Client { next_slot: SlotId = 0, waiting: Map<SlotId, Value> = Map() }
+pub type Client { next_slot: SlotId = 0, pub readonly waiting: Map<SlotId, Value> = Map() }
   // A client never competes with itself.
   claim every slot, _ in @waiting { slot < @next_slot }
 
@@ -13,6 +13,11 @@ pub fn Client.new() -> Client { Client {} }
 // Returns the slot to propose this value in: the one after all that the client has used or heard
 // of.
 pub fn Client.pick_slot(edit self, value: Value) -> SlotId {
+  claim not (old @waiting).has(result) and @waiting.get(result) == value
+  claim every other: SlotId {
+    other == result or @waiting.get(other) == (old @waiting).get(other)
+  }
+
   slot = @next_slot
   @next_slot += 1
   @waiting[slot] = value
@@ -25,7 +30,11 @@ pub fn Client.hear(edit self, slot: SlotId, decision: Vote?) -> Verdict? {
     result == some(if vote.value == own { Verdict.won(own) } else { Verdict.lost(own) })
       and not @waiting.has(slot)
   } else {
-    result is none
+    result is none and @waiting.get(slot) == (old @waiting).get(slot)
+  }
+
+  claim every other: SlotId {
+    other == slot or @waiting.get(other) == (old @waiting).get(other)
   }
 
   @next_slot = max(@next_slot, slot + 1)

@@ -87,7 +87,7 @@ fn Cluster.send_to_clients(edit self, slot: SlotId, message: Message, from: Node
 pub fn Cluster.next(edit self) -> Notice<Own>? {
   claim all_lead_to(old @slots, @slots)
   claim if result is some(:heard(_, slot, some(vote))) {
-    slot < @slots.size and @slots[slot].state.has_decided(vote.value)
+    placement.is_decided_in(@slots, slot, vote.value)
   }
 
   loop {

@@ -5,6 +5,7 @@ import ./cluster { Cluster }
 import ./coordinator { RecoveryMode }
 import ./messages { Value, Vote }
 import ./outcome { Outcome, Run, Win }
+import ./placement { none_is_decided_twice, only_losers_move, wins_are_real }
 import ./scenario { Scenario }
 import ./slot { ClientId }
 
@@ -15,10 +16,25 @@ type FastRun {
   scenario: read Scenario,
   cluster: Cluster<Timer>,
   clients: List<Client>,
+  latest_slots: Map<Value, SlotId> = Map(),  // of the proposals that have started
   outcomes: List<Outcome>,
 }
+  claim only_losers_move(@cluster.slots, @latest_slots)
+  claim wins_are_real(@cluster.slots, @outcomes)
+
+  // Only a proposal's own client waits on it, and only in its latest slot.
+  claim every id, client in @clients {
+    every slot: SlotId {
+      if client.waiting.get(slot) is some(value) {
+        @latest_slots.get(value) == slot and @scenario.proposals.get(value)?.client == id
+      }
+    }
+  }
 
 pub fn run(scenario: Scenario, mode: RecoveryMode, take rng: random.Rng) -> Run {
+  claim none_is_decided_twice(result.slots)
+  claim wins_are_real(result.slots, result.outcomes)
+
   var world = FastRun {
     scenario,
     cluster: Cluster(scenario, mode, rng),
@@ -29,17 +45,33 @@ pub fn run(scenario: Scenario, mode: RecoveryMode, take rng: random.Rng) -> Run 
   for value, proposal in scenario.proposals { world.cluster.schedule(proposal.at, :start(value)) }
   while world.cluster.next() is some(notice) {
     match notice {
-      :own(:start(value)) => world.propose(value)
+      :own(:start(value)) => world.start(value)
       :own(:timeout(attempt)) => world.time_out(attempt)
       :heard(client, slot, decision) => world.hear(client, slot, decision)
     }
   }
 
+  proof placement.only_the_latest_can_win(world.cluster.slots, world.latest_slots)
   Run { slots: world.cluster.slots, outcomes: world.outcomes }
 }
 
+fn FastRun.start(edit self, value: Value) {
+  require not @latest_slots.has(value)
+
+  @propose(value)
+}
+
 fn FastRun.propose(edit self, value: Value) {
+  proved require every record in @cluster.slots {
+    if record.state.has_proposal(value) { record.state.has_rejected(value) }
+  }
+
+  proved require every client in @clients {
+    every slot: SlotId { client.waiting.get(slot) != value }
+  }
+
   slot = @clients[@scenario.proposals[value].client].pick_slot(value)
+  @latest_slots[value] = slot
   @cluster.propose(slot, value)
   @ask_voters(Attempt { value, slot, since: @cluster.now() })
 }
@@ -63,6 +95,10 @@ fn FastRun.time_out(edit self, attempt: Attempt) {
 }
 
 fn FastRun.hear(edit self, client: ClientId, slot: SlotId, decision: Vote?) {
+  proved require if decision is some(vote) {
+    placement.is_decided_in(@cluster.slots, slot, vote.value)
+  }
+
   verdict = @clients[client].hear(slot, decision) else return
   match verdict {
     :won(value) => {

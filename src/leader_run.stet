@@ -91,7 +91,7 @@ fn prepare_at_once(edit slot: Slot, value: Value) {
 }
 
 fn LeaderRun.learn(edit self, client: ClientId, slot: SlotId, value: Value) {
-  proved require slot < @cluster.slots.size and @cluster.slots[slot].state.has_decided(value)
+  proved require placement.is_decided_in(@cluster.slots, slot, value)
 
   if client == @scenario.proposals[value].client and @waiting.swap_remove(value) {
     @outcomes[value].win = Win { slot, latency: @waited(value) }

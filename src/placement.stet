@@ -7,21 +7,19 @@ import ./messages { Value }
 import ./outcome { Outcome, SlotRecord }
 import ./slot
 
+pub spec fn is_decided_in(slots: [SlotRecord], id: SlotId, value: Value) -> Bool {
+  id < slots.size and slots[id].state.has_decided(value)
+}
+
 pub spec fn none_is_decided_twice(slots: [SlotRecord]) -> Bool {
-  every a in 0..slots.size {
-    every b in 0..slots.size {
-      every value: Value {
-        if slots[a].state.has_decided(value) and slots[b].state.has_decided(value) { a == b }
-      }
-    }
+  every value: Value, a: SlotId, b: SlotId {
+    if is_decided_in(slots, a, value) and is_decided_in(slots, b, value) { a == b }
   }
 }
 
 pub spec fn wins_are_real(slots: [SlotRecord], outcomes: [Outcome]) -> Bool {
   every value, outcome in outcomes {
-    if outcome.win is some(win) {
-      win.slot < slots.size and slots[win.slot].state.has_decided(value)
-    }
+    if outcome.win is some(win) { is_decided_in(slots, win.slot, value) }
   }
 }
 
