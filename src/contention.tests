@@ -6,6 +6,11 @@ import ./worlds { two_coasts }
 expect mean_gaps(80ms) == [5s, 2s, 1s, 500ms, 200ms, 100ms, 50ms, 20ms]
 expect mean_gaps(0ms) == [100ms, 50ms, 20ms, 10ms, 5ms, 2ms, 1ms, 500us, 200us]
 
+test "the rates go by a round trip that includes the jitter" {
+  levels = sweep(scenario_file.parse(two_coasts + "jitter 460ms"), :classic, 1, 1)
+  expect levels.first()?.mean_gap == 100s and levels.last()?.mean_gap == 200ms
+}
+
 test "a lone proposal meets no faults" {
   scenario = scenario_file.parse(two_coasts + "jitter 9ms\nloss 100%\ndown coordinator from 0ms")
   (fast, leader) = alone(scenario, 0, :classic)

@@ -44,6 +44,11 @@ test "a client that gives up doesn't propose again, since its value may have won
   expect played.slots.map(record => record.state.decision()?.value) == [0]
 }
 
+// Bob loses at 160ms. His timeouts in the next slot come after 200ms, but that slot is still young.
+test "a loser has all of its patience again in the next slot" {
+  expect latencies(play("timeout 50ms\npatience 200ms\n" + collision)) == [190ms, 220ms]
+}
+
 test "in a storm, each proposal is decided exactly once" (seed: u32, mode: RecoveryMode) {
   worlds.expect_each_decided_once(run(worlds.stormy(seed), mode, random.new(seed)))
 }

@@ -24,3 +24,12 @@ test "the table of contention says what its figures leave out" {
 }
 
 expect quicker(60ms, 60ms) == "neither"
+expect quicker(60ms, 60001us) == "neither"
+
+test "a rate gets a note as soon as it leaves out one proposal" {
+  left_out = each(0, 1)
+  times = Summary { mean: 60ms, p95: 60ms }
+  both = Comparison { fast: times, leader: times, left_out }
+  level = Level { mean_gap: 1s, slots: 8, recovered_slots: 0, latency: both }
+  expect rising_contention([level], 8).count("leave out") == left_out
+}

@@ -44,6 +44,55 @@ test "a proposal that was given up has no latency" with scenarios {
   })
 }
 
+// The leader misses the second proposal until it's sent again, and never gets the third.
+test "the schedule's means say when they leave a proposal out" with scenarios {
+  input = two_coasts + """
+    timeout 100ms
+    down coordinator from 1s until 1050ms
+    down coordinator from 2s
+    propose 0s bob tea
+    propose 1s ann milk
+    propose 2s ann coffee
+    """
+  with_tool(() => {
+    expect run_command("--samples 1", input: input).stdout.contains("""
+      Latency of the schedule, until each client knows that it has won:
+        Proposal      Sent at  Slots lost    Fast   Leader
+        #1 from bob     0.0ms           0  60.0ms   80.0ms
+        #2 from ann  1000.0ms           0  60.0ms  180.0ms
+        #3 from ann  2000.0ms           0  60.0ms  gave up
+        Mean of those that won both ways: fast 60.0ms, leader 130.0ms. Quicker: fast by 70.0ms.
+      """)
+  })
+}
+
+test "the seed picks the schedule's jitter, with a leader and without" with scenarios {
+  input = two_coasts + "jitter 20ms\npropose 0ms ann tea"
+  with_tool(() => {
+    rows = [7, 8].map(seed => {
+      output = run_command("--samples 1 --seed {seed}", input: input).stdout
+      row = output.lines().first_where(line => line.contains("#1 from")) else panic("#1 has a row")
+      row.words().map(word => "{word}")
+    })
+
+    (fast, leader) = (5, 6)
+    expect rows[0][fast] != rows[1][fast] and rows[0][leader] != rows[1][leader]
+  })
+}
+
+test "the report says which settings it used" with scenarios {
+  input = two_coasts + "quorums fast 4 classic 3"
+  with_tool(() => {
+    output = run_command("--recovery coordinated", input: input).stdout
+    expect output.starts_with("""
+      With 4 voters, a fast quorum is 4 and a classic quorum is 3.
+      The coordinator is in hub, and uses coordinated recovery.
+      Clients time out after 81.0ms.
+      """)
+    expect output.contains("with 1,000 proposals at random times")
+  })
+}
+
 test "recovery can be coordinated" with scenarios {
   with_tool(() => {
     expect run_command("coasts --recovery coordinated").stdout

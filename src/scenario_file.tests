@@ -22,6 +22,11 @@ test "settings have defaults" {
   expect (scenario.jitter, scenario.timeout, scenario.patience) == (0ms, 182ms, 60s)
 }
 
+test "the default timeout allows for jitter, and the default patience for the timeout" {
+  expect parse(nodes + "jitter 2ms").timeout == 186ms
+  expect parse(nodes + "timeout 7s").patience == 70s
+}
+
 test "settings can be given" {
   scenario = parse(nodes + "jitter 2ms\nloss 25%\ntimeout 1.5s\npatience 9s\ndelay oslo oslo 1ms")
   expect (scenario.jitter, scenario.timeout, scenario.patience) == (2ms, 1500ms, 9s)
