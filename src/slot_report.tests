@@ -1,5 +1,7 @@
 import random
+import ./coordinator { RecoveryMode }
 import ./fast_run
+import ./messages { Message, Vote }
 import ./scenario_file
 import ./worlds { collision, two_coasts }
 
@@ -61,4 +63,72 @@ test "a coordinator that crashed follows its earlier round" {
 test "a slot with no quorum is undecided" {
   text = first_slot("loss 100%\n" + collision)
   expect text.starts_with("Slot 0: undecided\n") and text.ends_with("must agree:\n    none\n")
+}
+
+test "each round is held to its own quorum" {
+  text = first_slot("quorums fast 4 classic 3\n" + collision)
+  expect text.contains("Votes in the fast round, where 4 must agree")
+  expect text.contains("#1 can have at most 3 of the 4 fast votes needed")
+  expect text.contains("Votes in classic round 1, where 3 must agree")
+}
+
+test "a proposal is shown with its own client" {
+  expect first_slot("propose 0ms bob coffee").contains("bob proposes #1: coffee")
+}
+
+test "the evidence tells each kind of report apart" {
+  reports: List<Report> = [
+    :silent,
+    :voted(Vote { round: 2, value: 0 }),
+    :no_vote,
+    :voted(Vote { round: 0, value: 0 }),
+  ]
+  expect evidence(scenario_file.parse(two_coasts), reports).lines() == [
+    "    voted for #1 in classic round 2: e2",
+    "    didn't vote: w1",
+    "    voted for #1: w2",
+    "    not heard from: e1",
+  ]
+}
+
+// Reads a storm's votes back from its report. The voters there are called v0, v1 and so on.
+fn votes_in(text: Str) -> List<Message> {
+  var votes = List<Message>(), round: Round = 0
+  for line in text.lines() {
+    words = line.words().list()
+    match words {
+      ["Votes", "in", "classic", "round", number, ..] => round = number_in(number)
+      [count, "for", proposal, ..] if count.to_int() is some(size) => {
+        expect words[3..].size == size
+        vote = Vote { round, value: number_in(proposal) - 1 }
+        for name in words[3..] { votes.push(:voted(number_in(name), vote)) }
+      }
+      else => {}
+    }
+  }
+
+  votes
+}
+
+fn number_in(word: Str) -> Int {
+  word.trim_chars(ascii_set("v#:,")).to_int() else panic("the word holds a number")
+}
+
+test "a slot's report has its winner, and each vote once" (seed: u32, mode: RecoveryMode) {
+  for scenario in [worlds.stormy(seed), worlds.hopeless(seed)] {
+    for id, record in fast_run.run(scenario, mode, random.new(seed)).slots {
+      text = describe(scenario, id, record)
+      shown = votes_in(text)
+      cast = record.state.sent.keys().filter(message => message is :voted(_, _))
+      expect shown.size == cast.size and Set.of(shown) == Set.of(cast)
+
+      ending = match worlds.winning_votes(record.state).min_by(vote => vote.round) {
+        none => "undecided"
+        some(vote) if vote.round == 0 => "#{vote.value + 1} wins in the fast round"
+        some(vote) => "#{vote.value + 1} wins in classic round {vote.round}"
+      }
+
+      expect text.starts_with("Slot {id}: {ending}\n")
+    }
+  }
 }

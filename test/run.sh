@@ -14,3 +14,11 @@ code=0
 test "$code" = 1
 test ! -s report
 grep -q 'might share no voter' errors
+
+# A report that can't be written mustn't look like a success.
+if [ -c /dev/full ]; then
+  code=0
+  "$PROGRAM" "$sample" --samples 1 > /dev/full 2> errors || code=$?
+  test "$code" = 3
+  grep -q 'the report is incomplete' errors
+fi
