@@ -51,18 +51,7 @@ pub fn Cluster.schedule(edit self, at: Duration, take event: Own) {
 pub fn Cluster.propose(edit self, slot: SlotId, value: Value) {
   claim placement.adds_proposal(old @slots, @slots, slot, value)
 
-  while @slots.size <= slot {
-    invariant @slots.size >= (old @slots).size
-    invariant every id, record in @slots {
-      if id < (old @slots).size {
-        identical(record, (old @slots)[id])
-      } else {
-        record.state.sent.is_empty()
-      }
-    }
-
-    @slots.push(SlotRecord { state: @blank })
-  }
+  while @slots.size <= slot { @slots.push(SlotRecord { state: @blank }) }
 
   @slots[slot].state.propose(value)
 }
@@ -91,8 +80,6 @@ pub fn Cluster.next(edit self) -> Notice<Own>? {
   }
 
   loop {
-    invariant all_lead_to(old @slots, @slots)
-
     match take (try @network.next()) {
       :own(event) => return :own(event)
       :coordinator_crash => @restart_coordinator()

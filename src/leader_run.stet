@@ -83,8 +83,6 @@ fn prepare_at_once(edit slot: Slot, value: Value) {
 
   prepare = slot.deliver(:propose(value), :coordinator) else panic("a new slot opens a round")
   for id in 0..slot.quorums.voters {
-    invariant (old slot).leads_to(slot)
-
     promise = slot.deliver(prepare.message, :voter(id)) else panic("a new voter promises")
     _ = slot.deliver(promise.message, :coordinator)
   }

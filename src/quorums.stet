@@ -56,8 +56,10 @@ pub proof fn share_a_voter<T: Exact>(
     in_fast(voter) and in_other_fast(voter) and in_classic(voter)
   }
 
-  // The fast quorums have so many voters in common that the classic quorum can't miss them all.
+  // The fast quorums have at least 2 * fast - voters members in common.
   count_both(voters, in_fast, in_other_fast)
+
+  // That's so many that the classic quorum can't miss them all.
   counts_overlap(voters, voter => in_fast(voter) and in_other_fast(voter), in_classic)
 }
 

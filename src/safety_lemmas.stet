@@ -22,16 +22,6 @@ pub proof fn decision_was_asked_for(history: History, vote: Vote) {
   count_range(range_list(0, history.voters.size), id => history.has_voted(id, vote))
 }
 
-pub proof fn decision_lasts(history: History, later: History, vote: Vote) {
-  require later.quorums == history.quorums, later.voters.size == history.voters.size
-  require every id: VoterId {
-    if history.has_voted(id, vote) { later.has_voted(id, vote) }
-  }
-
-  require history.is_decided(vote)
-  claim later.is_decided(vote)
-}
-
 // What's decided stays decided, and what's impossible stays impossible.
 proof fn truth_lasts(history: History, later: History) {
   require history.leads_to(later)

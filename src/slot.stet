@@ -70,16 +70,8 @@ proof fn decisions_last(slot: Slot, later: Slot) {
 
   claim slot.keeps_decisions(later)
 
-  prove slot.voters.size == slot.quorums.voters
-  prove later.voters.size == slot.voters.size
   prove every message: Message {
     if slot.history().sent.has(message) { later.history().sent.has(message) }
-  }
-
-  prove every vote: Vote {
-    if slot.history().is_decided(vote) { later.history().is_decided(vote) }
-  } by {
-    safety.decision_lasts(slot.history(), later.history(), vote)
   }
 }
 
@@ -164,7 +156,7 @@ pub fn Slot.deliver(edit self, message: Message, to: Node) -> Reply? {
 }
 
 pub fn Slot.restart_coordinator(edit self) {
-  claim (old self).leads_to(self) by { decisions_last(old self, self) }
+  claim (old self).leads_to(self)
 
   @coordinator.restart(@quorums)
 }
