@@ -81,14 +81,42 @@ src/slot.stet, src/recovery.stet and src/quorums.stet, and src/safety.stet for t
   Sizes are accepted exactly when neither exceeds the voters, 2 × fast + classic > 2 × voters, and
   classic is a majority.
 
-That the network only delivers messages that were sent is checked on every delivery.
+These hold for a whole run, with or without a leader, even where clients give up or slots stay
+undecided. See `run` in src/fast_run.stet and src/leader_run.stet, and src/placement.stet for the
+argument.
+
+- No proposal is decided in two slots.
+- A client only counts a win if a quorum voted for its proposal, in one round of that slot.
+
+These hold of the facts that the report is written from: see the end of src/slot.stet, and
+src/latency.stet. The proofs stop there, so turning them into text is only tested.
+
+- A slot's list of votes has all that were cast and no others, each once and with just the voters
+  that cast it.
+- A slot is undecided exactly when no round had a quorum for one value. Otherwise its winner is the
+  value of the earliest round that had one.
+- Given each proposal's latency, the mean (in whole microseconds) and the p95 (the shortest time that
+  covers 95%) are right. They cover just the proposals that won both ways, and the rest are counted.
+
+## What's checked as it runs
+
+The proofs rely on two things about the simulator. If either failed, the command would panic and
+print no report.
+
+- The network only delivers messages that were sent. That's checked on every delivery.
+- With no leader, the schedule starts each proposal only once. That's checked at every start.
 
 ## What's only tested
 
-- Every proposal wins in the end, if outages end and its client is patient enough.
-- No proposal is decided in two slots, and the wins in the latency tables really happened.
+- Every proposal wins in the end, and its client finds out, if outages end and it's patient enough.
+- Each proposal's latency, and its count of lost slots. Lone proposals are compared with sums of
+  delays on random networks, and the rising rates with figures worked out from the jitter and loss.
+- Each table comes from the right runs, with the options that were given, and has each figure in the
+  right row and column.
+- The report's words. On random faulty networks, each slot's votes and winner are read back from the
+  text and compared with the messages that were sent.
 - The same scenario and options give the same report.
-- Reading scenarios, the network's timing, the latency figures and the report's words.
+- Reading scenarios, and the network's timing.
 
 ## The code
 
@@ -98,5 +126,6 @@ That the network only delivers messages that were sent is checked on every deliv
 | slot, safety, safety_lemmas | One slot's nodes together, and the proof that they agree. |
 | scenario, scenario_file | The input. |
 | network, cluster, fast_run, leader_run, outcome | The simulation. |
+| placement | The proof that no proposal is decided in two slots. |
 | latency, contention | The measurements. |
 | main, report, slot_report, latency_report, wording | The command and its report. |
