@@ -73,3 +73,21 @@ test "hopeless storms leave slots undecided, and wins unnoticed" {
   runs = List.filled_by(100, seed => run(worlds.hopeless(u32(seed)), mode, random.new(seed)))
   worlds.expect_every_ending(runs)
 }
+
+// Ann times out at 30ms, and hears v1's classic vote at 70ms. The last fast vote reaches her at
+// 100ms, which is 10ms before the classic round has a quorum.
+test "a client wins on a fast quorum, though one of its voters has since voted again" {
+  scenario = scenario_file.parse("""
+    voter v1 home
+    voter v2 near
+    voter v3 far
+    client ann home
+    coordinator home
+    delay home near 20ms
+    delay home far 50ms
+    delay near far 50ms
+    timeout 30ms
+    propose 0ms ann tea
+    """)
+  expect latencies(run(scenario, :classic, random.new(1))) == [100ms]
+}
