@@ -1,3 +1,4 @@
+import random
 import ./messages { fast_vote }
 
 const fast = fast_vote(7)
@@ -29,3 +30,25 @@ test "a late fast vote doesn't hide a classic one" {
 }
 
 test "the coordinator's word is enough" { expect decision_after([:decided(fast)]) == fast }
+
+test "a node knows the decision as soon as it has had a quorum's votes, in any order" (seed: u32) {
+  var rng = random.new(seed)
+  quorums = Quorums.usual(rng.between(1, 7))
+  var cast = List<(Int, Vote)>()
+  for voter in 0..quorums.voters {
+    cast.push((voter, fast_vote(if rng.chance(0.8) { 7 } else { 8 })))
+    for round in 1..=2 { cast.push((voter, Vote { round, value: 7 })) }
+  }
+
+  var learner = Learner(quorums), backers = Map<Vote, Set<Int>>()
+  var first_quorum: Vote? = none
+  for _ in 0..cast.size * 2 {
+    (voter, vote) = cast[rng.below(cast.size)]
+    learner.receive(quorums, :voted(voter, vote))
+
+    backers.get_or_insert(vote, Set()).add(voter)
+    needed = if vote.round == 0 { quorums.fast } else { quorums.classic }
+    if first_quorum is none and backers[vote].size >= needed { first_quorum = vote }
+    expect learner.decision == first_quorum
+  }
+}
