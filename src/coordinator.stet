@@ -1,7 +1,7 @@
 // The coordinator's rules for one slot. It watches the fast round, and runs a classic round if the
 // votes split or a client says that it's tired of waiting. It needs no timer of its own.
 import ./learner { Learner }
-import ./messages { Message, Report, Round, Value, Vote, VoterId, fast_round }
+import ./messages { Message, Report, Round, Value, Vote, VoterId, all_silent, fast_round }
 import ./quorums { Quorums }
 import ./recovery { Choice }
 
@@ -45,7 +45,8 @@ fn Coordinator.hear_vote(edit self, quorums: Quorums, voter: VoterId, vote: Vote
   @learner.receive(quorums, :voted(voter, vote))
   if @learner.decision is some(decision) { return :decided(decision) }
 
-  is_split = @round == fast_round and recovery.possible_winner(quorums, @learner.heard) is none
+  fast_votes = @learner.heard[fast_round]
+  is_split = @round == fast_round and recovery.possible_winner(quorums, fast_votes) is none
   if is_split { @open_round(quorums, vote.value) } else { none }
 }
 
@@ -75,7 +76,7 @@ fn Coordinator.hear_promise(
 fn Coordinator.open_round(edit self, quorums: Quorums, fallback: Value) -> Message {
   // A fast vote says all that a promise for round 1 would, since no round comes between the two.
   reuses_votes = @mode == :coordinated and @round == fast_round
-  reports = if reuses_votes { @learner.heard } else { List.filled(quorums.voters, Report.silent) }
+  reports = if reuses_votes { @learner.heard[fast_round] } else { all_silent(quorums.voters) }
   @round += 1
   @phase = :preparing(reports, fallback)
   @choose_if_ready(quorums) else :prepare(@round)

@@ -17,7 +17,9 @@ pub type Message =
   | accept(Vote)                                 // from the coordinator, which asks for this vote
   | decided(Vote)                                // from the coordinator: this vote had a quorum
 
-// What a node knows of one voter's latest vote. A list of these has one for each voter.
+// What a node knows of one voter's vote. A list of these has one for each voter.
 pub type Report = silent | no_vote | voted(Vote)
+
+pub fn all_silent(voters: Size) -> List<Report> { List.filled(voters, Report.silent) }
 
 pub fn fast_vote(value: Value) -> Vote { Vote { round: fast_round, value } }

@@ -1,6 +1,6 @@
 // What a run leaves behind for the report.
 import ./client { SlotId }
-import ./messages { Message, Report, Round }
+import ./messages { Message, Report, Round, fast_round }
 import ./recovery { Choice }
 import ./slot { Node, Reply, Slot }
 
@@ -34,7 +34,7 @@ pub fn SlotRecord.deliver(edit self, message: Message, to: Node, now: Duration) 
     action: Action = if message is :propose(_) {
       :heard_timeout
     } else {
-      :saw_split(node.learner.heard)
+      :saw_split(node.learner.heard[fast_round])
     }
 
     @recovery.push(RecoveryStep { at: now, round: node.round, action })

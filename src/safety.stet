@@ -108,11 +108,15 @@ pub spec fn History.is_sound(self) -> Bool {
 }
 
 pub spec fn History.explains_learner(self, learner: Learner) -> Bool {
-  learner.heard.size == @voters.size
+  learner.heard.size > fast_round
     and (if learner.decision is some(vote) { @is_decided(vote) })
-    and every id, report in learner.heard {
-      report == :silent or report is :voted(vote) and @has_voted(id, vote)
-    }
+    and every reports in learner.heard { @explains_votes(reports) }
+}
+
+spec fn History.explains_votes(self, reports: [Report]) -> Bool {
+  reports.size == @voters.size and every id, report in reports {
+    report == :silent or report is :voted(vote) and @has_voted(id, vote)
+  }
 }
 
 spec fn History.are_honest(self, round: Round, reports: [Report]) -> Bool {

@@ -110,7 +110,9 @@ fn learner_after(take node: Learner, quorums: Quorums, message: Message) -> Lear
 
 pub proof fn learner_step(history: History, node: Learner, message: Message) {
   require history.is_sound(), history.explains_learner(node), history.sent.has(message)
-  claim history.explains_learner(learner_after(node, history.quorums, message))
+  claim if learner_after(node, history.quorums, message) returns next {
+    history.explains_learner(next)
+  }
 }
 
 fn coordinator_after(
