@@ -132,3 +132,46 @@ test "a slot's report has its winner, and each vote once" (seed: u32, mode: Reco
     }
   }
 }
+
+// Only e1 votes in round 1. With the silent w2, that's at most two of the three votes needed.
+test "an earlier round that can't have won isn't said to" {
+  text = first_slot(
+    collision + """
+      timeout 60ms
+      down coordinator from 121ms until 122ms
+      down e2 from 125ms until 135ms
+      down w1 from 155ms until 165ms
+      down w2 from 100ms
+      """
+  )
+  expect text.contains("voted for #1 in classic round 1: e1\n")
+  expect not text.contains("could have won classic round 1")
+}
+
+// The coordinator sees the split at 10ms, and gets to the hub's voters before the proposals do.
+test "no client is said to have asked if none timed out" {
+  scenario = scenario_file.parse(
+    """
+      voter a1 a
+      voter b1 b
+      voter h1 hub
+      voter h2 hub
+      voter h3 hub
+      client ann a
+      client bob b
+      coordinator c
+      quorums fast 5 classic 3
+      delay a b 50ms
+      delay a c 10ms
+      delay b c 10ms
+      delay a hub 50ms
+      delay b hub 50ms
+      delay c hub 5ms
+
+      """
+      + collision
+  )
+  text = describe(scenario, 0, fast_run.run(scenario, :classic, random.new(1)).slots[0])
+  expect text.contains("didn't vote: h1, h2, h3") and not text.contains("timed out")
+  expect not text.contains("client asked")
+}
