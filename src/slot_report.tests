@@ -175,3 +175,125 @@ test "no client is said to have asked if none timed out" {
   expect text.contains("didn't vote: h1, h2, h3") and not text.contains("timed out")
   expect not text.contains("client asked")
 }
+
+// One of the coordinator's steps, read back from a storm's report.
+data Told { heading: Text, reports: List<Report>, sentences: List<Text> = [] }
+
+fn steps_in(text: Str, voters: Size) -> List<Told> {
+  text.split_text("\n  At ").list()[1..].map(rest => {
+    lines = rest.cut_text("\n  Votes in").0.lines()
+    var step = Told { heading: lines[0], reports: List.filled(voters, Report.silent) }
+    for line in lines[1..] {
+      match line.trim().cut(':') {
+        (kind, some(group)) => for name in group.words() {
+          step.reports[number_in(name)] = report_in(kind)
+        }
+        (sentence, none) => step.sentences.push(sentence)
+      }
+    }
+
+    step
+  })
+}
+
+fn report_in(text: Str) -> Report {
+  match text.words().list() {
+    ["not", "heard", "from"] => :silent
+    ["didn't", "vote"] => :no_vote
+    ["voted", "for", proposal] => :voted(Vote { round: 0, value: number_in(proposal) - 1 })
+    ["voted", "for", proposal, "in", "classic", "round", round] =>
+      :voted(Vote { round: number_in(round), value: number_in(proposal) - 1 })
+    else => panic("the words are a voter's report")
+  }
+}
+
+fn Told.votes(self) -> List<Vote> {
+  @reports.filter_map(report => if report is :voted(vote) { some(vote) } else { none })
+}
+
+fn Told.backers(self, vote: Vote) -> Int { @votes().count(other => other == vote) }
+
+fn Told.at_most(self, vote: Vote) -> Int {
+  @backers(vote) + @reports.count(report => report == :silent)
+}
+
+// All that may truthfully be said of a pick, given the reports that are printed above it.
+fn true_sentences(scenario: Scenario, opening: Told, pick: Told, value: Value) -> List<Text> {
+  (fast, classic) = (scenario.quorums.fast, scenario.quorums.classic)
+  (name, own, votes) = ("#{value + 1}", Vote { round: 0, value }, pick.votes())
+  latest = Vote { round: votes.map(vote => vote.round).max() else 0, value }
+  is_latest = latest.round > 0 and votes.has(latest)
+  is_free = latest.round == 0 and (votes + [own]).all(vote => pick.at_most(vote) < fast)
+  free = "Nothing can have won, so any value is safe."
+
+  var facts: List<(Bool, Text)> = [
+    (
+      latest.round == 0 and pick.at_most(own) >= fast,
+      "For all that these reports show, {name} could have won the fast round, so it is kept.",
+    ),
+    (
+      is_latest and pick.at_most(latest) >= classic,
+      "{name} could have won classic round {latest.round}, the latest reported, so it is kept.",
+    ),
+    (
+      is_free and votes.all(vote => pick.backers(vote) <= pick.backers(own)),
+      "{free} None has more reported votes than {name}.",
+    ),
+    (
+      is_free and opening.heading.contains("timed out"),
+      "{free} {name} is the one whose client asked.",
+    ),
+  ]
+  for vote in votes {
+    most = pick.at_most(vote)
+    facts.push(
+      (
+        vote.round == 0,
+        "#{vote.value + 1} can have at most {most} of the {fast} fast votes needed.",
+      )
+    )
+  }
+
+  facts.filter(fact => fact.0).map(fact => fact.1)
+}
+
+fn expect_true_story(scenario: Scenario, slot: Slot, steps: [Told]) {
+  var round: Round = 0, picks = List<Message>()
+  for at, step in steps {
+    for voter, report in step.reports {
+      if report is :voted(vote) { expect slot.sent.has(:voted(voter, vote)) }
+      if report is :no_vote { expect slot.sent.has(:promise(voter, round, none)) }
+    }
+
+    if step.heading.words().list() is [_, "the", "coordinator", "picks", proposal, ..] {
+      value = number_in(proposal) - 1
+      picks.push(:accept(Vote { round, value }))
+      expect step.reports.count(report => report != :silent) >= scenario.quorums.classic
+      expect not step.sentences.is_empty()
+      truths = true_sentences(scenario, steps[at - 1], step, value)
+      for sentence in step.sentences { expect truths.has(sentence) }
+    } else {
+      round += 1
+      expect step.heading.contains("opens classic round {round},")
+      if step.heading.contains("split") {
+        expect step.votes().map(vote => step.at_most(vote)).max() is some(most)
+          and most < scenario.quorums.fast
+      }
+    }
+  }
+
+  expect round == slot.coordinator.round
+  expect picks == slot.sent.keys().filter(message => message is :accept(_))
+}
+
+test "every recovery is reported, and all that's said of it is true" (
+  seed: u32,
+  mode: RecoveryMode,
+) {
+  for scenario in [worlds.stormy(seed), worlds.hopeless(seed), worlds.flickering(seed)] {
+    for id, record in fast_run.run(scenario, mode, random.new(seed)).slots {
+      steps = steps_in(describe(scenario, id, record), scenario.voters.size)
+      expect_true_story(scenario, record.state, steps)
+    }
+  }
+}

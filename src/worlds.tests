@@ -2,7 +2,7 @@
 import random
 import ./messages { Value, Vote }
 import ./outcome { Run }
-import ./scenario { Scenario }
+import ./scenario { Outage, Scenario }
 import ./scenario_file
 import ./slot { Slot }
 
@@ -70,6 +70,19 @@ pub fn hopeless(seed: u32) -> Scenario {
   scenario.patience = rng.between(1, 600) * 1ms
   for edit outage in scenario.outages {
     if rng.chance(0.5) { outage.until = none }
+  }
+
+  scenario
+}
+
+// The same storm, with many short outages that cut rounds off and leave voters without a vote.
+pub fn flickering(seed: u32) -> Scenario {
+  var scenario = stormy(seed), rng = random.stream(seed, 2)
+  for _ in 0..20 {
+    (crash, gap) = (rng.below(3000) * 1ms, rng.below(1000) * 1ms)
+    voter = rng.below(scenario.voters.size)
+    scenario.outages.push(Outage { node: :coordinator, from: crash, until: crash + 1ms })
+    scenario.outages.push(Outage { node: :voter(voter), from: gap, until: gap + 100ms })
   }
 
   scenario
