@@ -22,7 +22,8 @@
   a client times out.
 - Classic recovery goes by the promises alone, so it may keep a value that the split had ruled out.
 - When any value is safe, recovery picks the one with the most reported votes, and a tie goes to the
-  first voter's. With no votes, it picks the value of the client that timed out.
+  first voter's. With no votes, it picks the value that prompted the round: that of the client that
+  timed out, or of the vote that showed the split.
 - A voter keeps its votes and promises through an outage. The coordinator keeps only each slot's round
   number, and the leader also keeps which slot it gave each proposal.
 - The leader gets its best case: it has its promises in advance, needs only a majority whatever

@@ -87,7 +87,8 @@ fn report_name(report: Report) -> Text {
 fn reasoning(scenario: Scenario, reports: [Report], choice: Choice) -> Text {
   chosen = label(choice.value)
   if choice.reason is :earlier_recovery(round) {
-    return "    {chosen} could have won {round_name(round)}, the latest reported, so it is kept.\n"
+    return "    The latest reported vote is for {chosen}, in {round_name(round)}."
+      + " No other can have won, so it is kept.\n"
   }
 
   values = fast_values(reports)
@@ -100,7 +101,7 @@ fn reasoning(scenario: Scenario, reports: [Report], choice: Choice) -> Text {
   conclusion = if choice.reason is :could_have_won {
     "For all that these reports show, {chosen} could have won the fast round, so it is kept."
   } else if values.is_empty() {
-    "Nothing can have won, so any value is safe. {chosen} is the one whose client asked."
+    "Nothing can have won, so any value is safe. {chosen} is the one that prompted this round."
   } else {
     "Nothing can have won, so any value is safe. None has more reported votes than {chosen}."
   }

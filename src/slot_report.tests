@@ -44,7 +44,7 @@ test "a choice with no votes to go by is explained" {
   expect reasoning(scenario, [:no_vote, :no_vote, :no_vote, :silent], Choice {
     value: 1,
     reason: :free,
-  }) == "    Nothing can have won, so any value is safe. #2 is the one whose client asked.\n"
+  }) == "    Nothing can have won, so any value is safe. #2 is the one that prompted this round.\n"
 }
 
 test "a coordinator that crashed follows its earlier round" {
@@ -57,7 +57,9 @@ test "a coordinator that crashed follows its earlier round" {
   expect text.contains(
     "At 130.0ms the coordinator opens classic round 2, as a client has timed out."
   )
-  expect text.contains("#1 could have won classic round 1, the latest reported, so it is kept.")
+  expect text.contains(
+    "The latest reported vote is for #1, in classic round 1. No other can have won, so it is kept."
+  )
 }
 
 test "a slot with no quorum is undecided" {
@@ -174,6 +176,7 @@ test "no client is said to have asked if none timed out" {
   text = describe(scenario, 0, fast_run.run(scenario, :classic, random.new(1)).slots[0])
   expect text.contains("didn't vote: h1, h2, h3") and not text.contains("timed out")
   expect not text.contains("client asked")
+  expect text.contains("#2 is the one that prompted this round.")
 }
 
 // One of the coordinator's steps, read back from a storm's report.
@@ -218,11 +221,9 @@ fn Told.at_most(self, vote: Vote) -> Int {
 }
 
 // All that may truthfully be said of a pick, given the reports that are printed above it.
-fn true_sentences(scenario: Scenario, opening: Told, pick: Told, value: Value) -> List<Text> {
-  (fast, classic) = (scenario.quorums.fast, scenario.quorums.classic)
+fn true_sentences(fast: Size, opening: Told, pick: Told, value: Value) -> List<Text> {
   (name, own, votes) = ("#{value + 1}", Vote { round: 0, value }, pick.votes())
   latest = Vote { round: votes.map(vote => vote.round).max() else 0, value }
-  is_latest = latest.round > 0 and votes.has(latest)
   is_free = latest.round == 0 and (votes + [own]).all(vote => pick.at_most(vote) < fast)
   free = "Nothing can have won, so any value is safe."
 
@@ -232,16 +233,17 @@ fn true_sentences(scenario: Scenario, opening: Told, pick: Told, value: Value) -
       "For all that these reports show, {name} could have won the fast round, so it is kept.",
     ),
     (
-      is_latest and pick.at_most(latest) >= classic,
-      "{name} could have won classic round {latest.round}, the latest reported, so it is kept.",
+      latest.round > 0 and votes.has(latest),
+      "The latest reported vote is for {name}, in classic round {latest.round}."
+        + " No other can have won, so it is kept.",
     ),
     (
       is_free and votes.all(vote => pick.backers(vote) <= pick.backers(own)),
       "{free} None has more reported votes than {name}.",
     ),
     (
-      is_free and opening.heading.contains("timed out"),
-      "{free} {name} is the one whose client asked.",
+      is_free and (opening.heading.contains("timed out") or opening.votes().has(own)),
+      "{free} {name} is the one that prompted this round.",
     ),
   ]
   for vote in votes {
@@ -270,7 +272,7 @@ fn expect_true_story(scenario: Scenario, slot: Slot, steps: [Told]) {
       picks.push(:accept(Vote { round, value }))
       expect step.reports.count(report => report != :silent) >= scenario.quorums.classic
       expect not step.sentences.is_empty()
-      truths = true_sentences(scenario, steps[at - 1], step, value)
+      truths = true_sentences(scenario.quorums.fast, steps[at - 1], step, value)
       for sentence in step.sentences { expect truths.has(sentence) }
     } else {
       round += 1

@@ -20,5 +20,5 @@ test "$(grep -c 'gave up' report)" -eq 0
 
 # The run has to reach each kind of recovery.
 grep -q 'could have won the fast round' report
-grep -q 'could have won classic round 1' report
+grep -q 'in classic round 1. No other can have won' report
 grep -q 'any value is safe' report
