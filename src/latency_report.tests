@@ -25,6 +25,7 @@ test "the table of contention says what its figures leave out" {
 
 expect quicker(60ms, 60ms) == "neither"
 expect quicker(60ms, 60001us) == "neither"
+expect quicker(60049us, 60050us) == "fast by 0.1ms"
 
 test "a rate gets a note as soon as it leaves out one proposal" {
   left_out = each(0, 1)
