@@ -27,6 +27,21 @@ expect quicker(60ms, 60ms) == "neither"
 expect quicker(60ms, 60001us) == "neither"
 expect quicker(60049us, 60050us) == "fast by 0.1ms"
 
+fn tenths_in(word: Str) -> Int {
+  word.trim_suffix("ms").replace(".", "").to_int() else panic("the word is a time")
+}
+
+test "a verdict is the difference of the times as they're printed" (a: u16, b: u16) {
+  (fast, leader) = (Int(a) * 1us, Int(b) * 1us)
+  saving = tenths_in(time(leader)) - tenths_in(time(fast))
+  verdict = quicker(fast, leader)
+  match verdict.words().list() {
+    ["fast", "by", gap] => expect saving > 0 and tenths_in(gap) == saving
+    ["leader", "by", gap] => expect saving < 0 and tenths_in(gap) == -saving
+    else => expect saving == 0 and verdict == "neither"
+  }
+}
+
 test "a rate gets a note as soon as it leaves out one proposal" {
   left_out = each(0, 1)
   times = Summary { mean: 60ms, p95: 60ms }
