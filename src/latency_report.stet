@@ -4,7 +4,7 @@ import ./contention { Level }
 import ./latency
 import ./outcome { Outcome }
 import ./scenario { Scenario }
-import ./wording { label, time }
+import ./wording { label, rounded, time }
 
 pub fn schedule(scenario: Scenario, fast: [Outcome], leader: [Outcome]) -> Text {
   var rows: List<List<Text>> = [["Proposal", "Sent at", "Slots lost", "Fast", "Leader"]]
@@ -78,8 +78,9 @@ fn level_row(level: Level) -> List<Text> {
 fn rate(level: Level) -> F64 { 1_000_000.0 / F64(level.mean_gap.micros()) }
 
 fn quicker(fast: Duration, leader: Duration) -> Text {
-  if time(fast) == time(leader) { return "neither" }
-  if fast < leader { "fast by {time(leader - fast)}" } else { "leader by {time(fast - leader)}" }
+  saving = rounded(leader) - rounded(fast)
+  if saving == 0ms { return "neither" }
+  if saving > 0ms { "fast by {time(saving)}" } else { "leader by {time(-saving)}" }
 }
 
 fn latency_of(outcome: Outcome) -> Text { outcome.win.map(win => time(win.latency)) else "gave up" }

@@ -1,11 +1,15 @@
 // Phrases that the parts of the report share.
 import ./messages { Value }
 
-// Rounds to a tenth of a millisecond.
-pub fn time(span: Duration) -> Text {
+// The report gives times to a tenth of a millisecond.
+pub fn rounded(span: Duration) -> Duration {
   require span >= 0ms
 
-  tenths = (span.micros() + 50) / 100
+  (span.micros() + 50) / 100 * 100us
+}
+
+pub fn time(span: Duration) -> Text {
+  tenths = rounded(span).micros() / 100
   "{tenths / 10}.{tenths % 10}ms"
 }
 
