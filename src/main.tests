@@ -200,3 +200,12 @@ test "each failure has its exit code, and prints no report" with scenarios {
     expect run_command("coasts --recovery never").exit_code == 2
   })
 }
+
+test "an office with no node changes nothing" with scenarios {
+  input = two_coasts + collision + "loss 10%\n"
+  spare = "delay spare east 900ms\ndelay spare west 900ms\ndelay spare hub 900ms"
+  with_tool(() => {
+    expect run_command("--samples 20", input: input + spare)
+      == run_command("--samples 20", input: input)
+  })
+}
