@@ -1,3 +1,6 @@
+import random
+import ./report { Settings }
+
 const nodes = """
   # Two offices
   voter v1 oslo
@@ -84,4 +87,36 @@ test "no word makes the reader panic" (word: Text) {
   for start in ["jitter", "loss", "quorums fast 2 classic", "down v1 from", ""] {
     for unit in ["", "ms", "s", "%"] { _ = error_in("{nodes}{start} {word}{unit}") }
   }
+}
+
+// Messages only go between nodes of different kinds.
+test "only the delays that messages take shape the timeout and the report" (seed: u32) {
+  var rng = random.new(seed)
+  placed = ["voter v0", "voter v1", "client c0", "client c1", "coordinator"].map(
+    node => (node, rng.below(5))
+  )
+  var text = placed.map(((node, office)) => "{node} o{office}\n").join("")
+  text += "loss 10%\npropose 0ms c0 tea\npropose 0ms c1 coffee\n"
+
+  var used = Set<(Int, Int)>()
+  for (node, from) in placed {
+    for (other, to) in placed {
+      if node.cut(' ').0 != other.cut(' ').0 { used.add((from, to)) }
+    }
+  }
+
+  var stretched = copy text, longest = 0
+  for from in 0..5 {
+    for to in from..5 {
+      delay = rng.below(100)
+      is_used = used.has((from, to))
+      if is_used { longest = max(longest, delay) }
+      text += "delay o{from} o{to} {delay}ms\n"
+      stretched += "delay o{from} o{to} {if is_used { delay } else { 9000 }}ms\n"
+    }
+  }
+
+  settings = Settings { recovery: :classic, seed, samples: 2, shows_slots: true }
+  expect parse(text).timeout == (2 * longest + 1) * 1ms
+  expect report.write(parse(stretched), settings) == report.write(parse(text), settings)
 }
