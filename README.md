@@ -63,7 +63,7 @@ looks like `38ms` or `1.5s`. Declare a node above the lines that name it.
 | `jitter TIME` | Each message takes up to this much longer. |
 | `loss PERCENT` | The share of messages that are lost, such as `2%`. |
 | `down NAME from TIME [until TIME]` | An outage of a voter, or of `coordinator`. |
-| `timeout TIME` | How often a waiting client asks again, and calls on the coordinator. By default, 1ms over the longest round trip. |
+| `timeout TIME` | How often a waiting client asks again, and calls on the coordinator. By default, 1ms over the longest round trip between nodes of different kinds. |
 | `patience TIME` | How long a client waits on one slot before it gives up. By default, 60s or 10 timeouts, whichever is longer. |
 
 ## What's proved

@@ -5,7 +5,7 @@ import ./fast_run
 import ./latency { Comparison }
 import ./leader_run
 import ./outcome { Outcome }
-import ./scenario { Proposal, Scenario, longest_round_trip }
+import ./scenario { Proposal, Scenario }
 import ./slot { ClientId }
 
 // The limit keeps the longest schedule within a Duration's range.
@@ -38,7 +38,7 @@ pub fn sweep(
   samples: SampleSize,
   seed: Int,
 ) -> List<Level> {
-  mean_gaps(longest_round_trip(scenario.delays, scenario.jitter)).map(mean_gap => {
+  mean_gaps(scenario.longest_round_trip()).map(mean_gap => {
     proposals = random_schedule(scenario.clients.size, mean_gap, samples, seed)
     busy = with_schedule(scenario, proposals)
     fast = fast_run.run(busy, mode, random.stream(seed, network_stream))

@@ -28,13 +28,17 @@ pub fn Scenario.delay(self, from: Node, to: Node) -> Duration {
   @delays[@office_of(from)][@office_of(to)]
 }
 
-pub fn longest_round_trip(delays: [List<Duration>], jitter: Duration) -> Duration {
+// Only the delays that messages take count. None goes between two clients, or between two voters.
+pub fn Scenario.longest_round_trip(self) -> Duration {
+  voters = Set.of(@voters.map(voter => voter.office))
+  clients = Set.of(@clients.map(client => client.office))
   var longest = 0ms
-  for row in delays {
-    for delay in row { longest = max(longest, delay) }
+  for voter in voters {
+    for client in clients { longest = max(longest, @delays[voter][client]) }
   }
 
-  (longest + jitter) * 2
+  for office in voters.union(clients) { longest = max(longest, @delays[@coordinator][office]) }
+  (longest + @jitter) * 2
 }
 
 fn Scenario.office_of(self, node: Node) -> OfficeId {

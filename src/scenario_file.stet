@@ -1,6 +1,6 @@
 // Reads a scenario from text. README.md describes the lines.
 import ./quorums { Quorums }
-import ./scenario { Member, OfficeId, Outage, Probability, Proposal, Scenario, longest_round_trip }
+import ./scenario { Member, OfficeId, Outage, Probability, Proposal, Scenario }
 import ./slot { Node }
 
 pub data Invalid { message: Text }
@@ -133,25 +133,25 @@ fn Draft.finish(take self) -> Scenario {
   quorums = @quorums()
   count = @offices.size
   delays = List.filled_by(count, from => List.filled_by(count, to => @delay(from, to)))
-  jitter = @jitter else 0ms
-
-  // By default, a client never times out on a fast round that's going well.
-  timeout = @timeout else (longest_round_trip(delays, jitter) + 1ms)
-
-  Scenario {
+  var scenario = Scenario {
     voters: @voters,
     clients: @clients,
     coordinator,
     quorums,
     offices: @offices,
     delays,
-    jitter,
+    jitter: @jitter else 0ms,
     loss: @loss else 0.0,
     outages: @outages,
-    timeout,
-    patience: @patience else max(default_patience, timeout * 10),
+    timeout: 0ms,
+    patience: 0ms,
     proposals: @proposals,
   }
+
+  // By default, a client never times out on a fast round that's going well.
+  scenario.timeout = @timeout else (scenario.longest_round_trip() + 1ms)
+  scenario.patience = @patience else max(default_patience, scenario.timeout * 10)
+  scenario
 }
 
 fn Draft.quorums(self) -> Quorums {
