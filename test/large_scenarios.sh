@@ -1,0 +1,19 @@
+#!/bin/sh
+# Each of these takes a second or two. If the time grew as the square of the size, it would be minutes.
+set -eu
+
+# Plays the sample's network with the lines in $3, and those that the awk code $4 prints for each
+# i below $2.
+play() {
+  grep -v '^propose' "$(dirname "$0")/../scenarios/offices.txt" > scenario
+  printf '%b\n' "$3" >> scenario
+  awk "BEGIN { for (i = 0; i < $2; i++) { $4 } }" >> scenario
+  timeout 30 "$PROGRAM" scenario --samples 1 > report || { echo "failed or too slow: $1" >&2; code=1; }
+}
+
+code=0
+propose='print "propose " i "s vera x"'
+crash='print "down coordinator from " i ".5s until " i ".6s"'
+
+play 'a crash after each proposal' 50000 '' "$propose; $crash"
+exit $code
