@@ -14,6 +14,12 @@ play() {
 code=0
 propose='print "propose " i "s vera x"'
 crash='print "down coordinator from " i ".5s until " i ".6s"'
+blink='print "down tokyo from " i ".5s until " i ".6s"'
+stuck='down tokyo from 0s\ndown oregon from 0s\ndown mumbai from 0s\npatience 200000s'
 
 play 'a crash after each proposal' 50000 '' "$propose; $crash"
+play "a voter's outage after each proposal" 50000 '' "$propose; $blink"
+play 'a slot with many rounds' 200000 "$stuck\ntimeout 1s\npropose 0s vera x" "$crash"
+play 'proposals that all collide' 10000 '' 'print "propose 0s vera x\npropose 0s taro y"'
+play 'many clients in one office' 300 '' 'print "client c" i " tokyo"'
 exit $code
