@@ -28,7 +28,7 @@ pub fn Cluster.new<Own>(
   mode: RecoveryMode,
   take rng: random.Rng,
 ) -> Cluster<Own> {
-  var network = Network<Event<Own>>(rng)
+  var network = Network<Event<Own>>(scenario, rng)
   for outage in scenario.outages {
     if outage.node is :coordinator { network.schedule(outage.from, :coordinator_crash) }
   }
@@ -57,11 +57,11 @@ pub fn Cluster.propose(edit self, slot: SlotId, value: Value) {
 }
 
 pub fn Cluster.send(edit self, slot: SlotId, message: Message, from: Node, to: Node) {
-  @network.send(@scenario, from, to, :arrival(Envelope { slot, message, from, to }))
+  @network.send(from, to, :arrival(Envelope { slot, message, from, to }))
 }
 
 pub fn Cluster.send_own(edit self, from: Node, to: Node, take arrival: Own) {
-  @network.send(@scenario, from, to, :own(arrival))
+  @network.send(from, to, :own(arrival))
 }
 
 pub fn Cluster.send_to_voters(edit self, slot: SlotId, message: Message, from: Node) {

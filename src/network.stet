@@ -1,10 +1,13 @@
 // A simulated clock, and a network that delays and loses messages.
 import random
+import ./downtime { Downtime }
 import ./scenario { Scenario }
 import ./slot { Node }
 
 pub type Network<Event> {
   pub readonly now: Duration,
+  scenario: read Scenario,
+  downtime: Downtime,
   queue: Heap<Scheduled<Event>>,
   next_number: Int,
   rng: random.Rng,
@@ -17,8 +20,15 @@ fn is_before<Event>(a: Scheduled<Event>, b: Scheduled<Event>) -> Bool {
   (a.at, a.number) < (b.at, b.number)
 }
 
-pub fn Network.new<Event>(take rng: random.Rng) -> Network<Event> {
-  Network { now: 0ms, queue: Heap(), next_number: 0, rng }
+pub fn Network.new<Event>(scenario: read Scenario, take rng: random.Rng) -> Network<Event> {
+  Network {
+    now: 0ms,
+    scenario,
+    downtime: Downtime(scenario.outages),
+    queue: Heap(),
+    next_number: 0,
+    rng,
+  }
 }
 
 pub fn Network.schedule(edit self, at: Duration, take event: Event) {
@@ -29,12 +39,12 @@ pub fn Network.schedule(edit self, at: Duration, take event: Event) {
 }
 
 // Schedules a message's arrival, unless it's lost on the way or finds its node down.
-pub fn Network.send(edit self, scenario: Scenario, from: Node, to: Node, take arrival: Event) {
-  if @rng.chance(scenario.loss) { return }
+pub fn Network.send(edit self, from: Node, to: Node, take arrival: Event) {
+  if @rng.chance(@scenario.loss) { return }
 
-  jitter = @rng.between(0, scenario.jitter.micros()) * 1us
-  at = @now + scenario.delay(from, to) + jitter
-  if not scenario.is_down(to, at) { @schedule(at, arrival) }
+  jitter = @rng.between(0, @scenario.jitter.micros()) * 1us
+  at = @now + @scenario.delay(from, to) + jitter
+  if not @downtime.is_down(to, at) { @schedule(at, arrival) }
 }
 
 // Moves the clock on to the next event.

@@ -5,8 +5,8 @@ const nodes = "voter v oslo\nclient c lima\ncoordinator oslo\ndelay oslo lima 10
 // Sends numbered messages from the client to the voter, and returns them as they arrive.
 fn arrivals(settings: Str, count: Int) -> List<(Duration, Int)> {
   scenario = scenario_file.parse(nodes + settings)
-  var network = Network<Int>(random.new(1))
-  for number in 0..count { network.send(scenario, :client(0), :voter(0), number) }
+  var network = Network<Int>(scenario, random.new(1))
+  for number in 0..count { network.send(:client(0), :voter(0), number) }
 
   var arrived = List<(Duration, Int)>()
   while network.next() is some(number) { arrived.push((network.now, number)) }

@@ -48,11 +48,3 @@ fn Scenario.office_of(self, node: Node) -> OfficeId {
     :coordinator => @coordinator
   }
 }
-
-pub fn Scenario.is_down(self, node: Node, at: Duration) -> Bool {
-  @outages.any(outage => outage.node == node and outage.covers(at))
-}
-
-fn Outage.covers(self, at: Duration) -> Bool {
-  @from <= at and not (@until is some(end) and end <= at)
-}
