@@ -15,6 +15,7 @@ pub type Cluster<Own> {
   network: Network<Event<Own>>,
   blank: Slot,
   pub slots: List<SlotRecord>,
+  in_memory: Set<SlotId> = Set(),  // all that the coordinator has heard of since its last crash
 }
   claim @blank.sent.is_empty()
 
@@ -94,12 +95,13 @@ pub fn Cluster.next(edit self) -> Notice<Own>? {
 fn Cluster.restart_coordinator(edit self) {
   claim all_lead_to(old @slots, @slots)
 
-  for edit record in @slots { record.state.restart_coordinator() }
+  for slot in replace(edit @in_memory, Set()) { @slots[slot].state.restart_coordinator() }
 }
 
 pub fn Cluster.deliver(edit self, slot: SlotId, message: Message, from: Node, to: Node) {
   claim all_lead_to(old @slots, @slots)
 
+  if to is :coordinator { @in_memory.add(slot) }
   reply = @slots[slot].deliver(message, to, @network.now) else return
   @route(slot, reply, to, from)
 }

@@ -1,6 +1,6 @@
 // Tells one slot's story: what was proposed, how the voters voted and why recovery chose as it did.
 import ./client { SlotId }
-import ./messages { Report, Round, Value, VoterId, fast_round }
+import ./messages { Report, Round, Value, Vote, VoterId, fast_round }
 import ./outcome { RecoveryStep, SlotRecord }
 import ./recovery { Choice }
 import ./scenario { Scenario }
@@ -16,12 +16,11 @@ pub fn describe(scenario: Scenario, id: SlotId, record: SlotRecord) -> Text {
     text += "  {scenario.clients[proposal.client].name} proposes {label(value)}: {proposal.text}\n"
   }
 
+  steps = record.recovery.group_by(step => step.round)
+  votes = slot.votes().group_by(vote => vote.round)
   for round in fast_round..=slot.coordinator.round {
-    for step in record.recovery {
-      if step.round == round { text += describe_step(scenario, step) }
-    }
-
-    text += describe_votes(scenario, slot, round)
+    for step in steps.get(round) else [] { text += describe_step(scenario, step) }
+    text += describe_votes(scenario, slot, round, votes.get(round) else [])
   }
 
   text
@@ -36,9 +35,8 @@ fn round_name(round: Round) -> Text {
   if round == fast_round { "the fast round" } else { "classic round {round}" }
 }
 
-fn describe_votes(scenario: Scenario, slot: Slot, round: Round) -> Text {
+fn describe_votes(scenario: Scenario, slot: Slot, round: Round, votes: [Vote]) -> Text {
   var text = "  Votes in {round_name(round)}, where {slot.quorums.needed_in(round)} must agree:\n"
-  votes = slot.votes().filter(vote => vote.round == round)
   if votes.is_empty() { text += "    none\n" }
   for vote in votes {
     voters = slot.voters_for(vote)
