@@ -20,7 +20,15 @@ pub type Cluster<Own> {
   claim @blank.sent.is_empty()
 
 type Event<Own> = arrival(Envelope) | coordinator_crash | own(Own)
-data Envelope { slot: SlotId, message: Message, from: Node, to: Node }
+data Envelope { slot: SlotId, message: Message, from: Node, to: Node } where acts_on(to, message)
+
+fn acts_on(node: Node, message: Message) -> Bool {
+  match node {
+    :voter(_) => message is :propose(_) | :prepare(_) | :accept(_)
+    :client(_) => message is :voted(_, _) | :decided(_)
+    :coordinator => message is :propose(_) | :voted(_, _) | :promise(_, _, _)
+  }
+}
 
 pub type Notice<Own> = heard(ClientId, SlotId, decision: Vote?) | own(Own)
 
