@@ -114,14 +114,16 @@ pub fn Cluster.deliver(edit self, slot: SlotId, message: Message, from: Node, to
   @route(slot, reply, to, from)
 }
 
-// A new vote or decision goes to all who learn from it, and a repeat just to the node that asked.
+// A vote or a decision that's new to its sender goes to all who learn from it, and a repeat just to
+// the node that asked.
 fn Cluster.route(edit self, slot: SlotId, reply: Reply, from: Node, asker: Node) {
   match reply.message {
-    :voted(_, _) | :decided(_) if reply.is_repeat => @send(slot, reply.message, from, asker)
+    :voted(_, _) if reply.is_repeat => @send(slot, reply.message, from, asker)
     :voted(_, _) => {
       @send(slot, reply.message, from, :coordinator)
       @send_to_clients(slot, reply.message, from)
     }
+    :decided(_) if asker is :client(_) => @send(slot, reply.message, from, asker)
     :decided(_) => @send_to_clients(slot, reply.message, from)
     :promise(_, _, _) => @send(slot, reply.message, from, :coordinator)
     :propose(_) | :prepare(_) | :accept(_) => @send_to_voters(slot, reply.message, from)
