@@ -2,6 +2,7 @@ import ./fast_run
 import ./leader_run
 import ./learner { Learner }
 import ./messages { fast_vote }
+import ./scenario { Outage }
 import ./scenario_file
 import ./worlds { two_coasts }
 
@@ -37,7 +38,7 @@ test "a crash leaves the coordinator nothing of any slot but its round" (
   mode: RecoveryMode,
 ) {
   var scenario = worlds.hopeless(seed)
-  scenario.outages.push(scenario.Outage { node: :coordinator, from: 24h, until: none })
+  scenario.outages.push(Outage { node: :coordinator, from: 24h, until: none })
   rng = random.new(seed)
   for record in fast_run.run(scenario, mode, rng).slots + leader_run.run(scenario, rng).slots {
     node = record.state.coordinator

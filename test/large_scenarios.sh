@@ -1,5 +1,5 @@
 #!/bin/sh
-# Each of these takes a second or two. If the time grew as the square of the size, it would be minutes.
+# Each of these takes a few seconds. If time grew as the square of the size, it would take minutes.
 set -eu
 
 # Plays the sample's network with the lines in $3, and those that the awk code $4 prints for each
