@@ -4,6 +4,13 @@
 - **May a classic quorum be half of the voters or fewer?** SPEC.md's condition alone would allow
   5 voters with a fast quorum of 5 and a classic quorum of 1. But a coordinator that restarts runs a
   second classic round, which could then miss the first one's decision. So such sizes are refused too.
+- **Should "Slots recovered" only count collisions?** It counts every slot where the coordinator opened
+  a classic round, even a needless one. With `timeout 100ms`, the sample reads 61% at its quietest rate,
+  with no cost in latency. Leaving out the slots with a fast quorum would hide the recoveries that beat
+  a slow voter, so the alternative is a second column, for split votes.
+- **Should a tiny timeout or a huge patience be refused?** Clients ask again at a fixed pace, and every
+  message is simulated. The sample takes over 10 s with `timeout 1ms`, and longer with `loss 100%` and an
+  hour's patience. Both are accepted. The alternatives are a limit on the retries, or backing off.
 
 ## Rules that must always hold
 1. Each slot decides at most one value, and no node ever learns another.
@@ -20,6 +27,9 @@
   another slot, since it may still win this one. Through a leader, patience covers the whole proposal.
 - The coordinator starts recovery once the votes that it has heard rule out every fast quorum, or when
   a client times out.
+- A client or the coordinator knows a decision as soon as it has had a quorum's votes of any one round.
+- Coordinated recovery reuses the votes that were heard when the round opened. If those are too few, it
+  waits for promises, and not for more votes.
 - Classic recovery goes by the promises alone, so it may keep a value that the split had ruled out.
 - When any value is safe, recovery picks the one with the most reported votes, and a tie goes to the
   first voter's. With no votes, it picks the value that prompted the round: that of the client that
@@ -27,10 +37,15 @@
 - A voter keeps its votes and promises through an outage. The coordinator keeps only each slot's round
   number, and the leader also keeps which slot it gave each proposal.
 - The leader gets its best case: it has its promises in advance, needs only a majority whatever
-  `quorums` says, and its clients learn straight from the votes.
+  `quorums` says, and its clients learn straight from the votes. After a crash, it needs new promises for
+  the slots that it had already given out.
 - Nodes take no time to work, and links never fill up.
 - Means and p95s leave out a proposal that either way gave up on, and the report says so.
+- Times are printed to 0.1ms, and "Quicker" compares them as they're printed.
+- A delay that no message takes has no effect, though every pair of offices needs one.
 - The rising rates run from about one proposal in 100 round trips to about five in each. Those runs draw
   on all clients alike, and have the scenario's jitter and loss, but not its outages.
 - A delay or jitter can be up to an hour and any other time up to a year, in whole microseconds, so
-  that the simulated clock stays in range. A scenario with control characters is refused.
+  that the simulated clock stays in range.
+- A name or a value with control characters is refused. In a value, each run of white space becomes one
+  space.

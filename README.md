@@ -37,6 +37,8 @@ schedules at rising rates. In the sample, skipping the leader stops paying by on
     ...
     20                    73.7%    778.7ms  2515.8ms      159.4ms  215.7ms  leader by 619.3ms
 
+A slot counts as recovered if the coordinator opened a classic round, after a split or a timeout.
+
 | Option | Effect |
 |-|-|
 | `--brief` | Leaves out the slots. |
@@ -106,17 +108,23 @@ print no report.
 - The network only delivers messages that were sent. That's checked on every delivery.
 - With no leader, the schedule starts each proposal only once. That's checked at every start.
 
+Each message is also checked to be going to a kind of node that acts on it.
+
 ## What's only tested
 
 - Every proposal wins in the end, and its client finds out, if outages end and it's patient enough.
+- A node learns a decision as soon as it has had a quorum's votes.
+- A crash makes the coordinator forget all but its round numbers.
 - Each proposal's latency, and its count of lost slots. Lone proposals are compared with sums of
   delays on random networks, and the rising rates with figures worked out from the jitter and loss.
 - Each table comes from the right runs, with the options that were given, and has each figure in the
   right row and column.
 - The report's words. On random faulty networks, each slot's votes and winner are read back from the
-  text and compared with the messages that were sent.
+  text and compared with the messages that were sent. So is each recovery, and every sentence of its
+  reasoning is held to the reports above it.
 - The same scenario and options give the same report.
 - Reading scenarios, and the network's timing.
+- Schedules with tens of thousands of proposals and outages take seconds.
 
 ## The code
 
@@ -125,7 +133,7 @@ print no report.
 | messages, quorums, voter, learner, recovery, coordinator, client | The rules that each node follows. |
 | slot, safety, safety_lemmas | One slot's nodes together, and the proof that they agree. |
 | scenario, scenario_file | The input. |
-| network, cluster, fast_run, leader_run, outcome | The simulation. |
+| network, downtime, cluster, fast_run, leader_run, outcome | The simulation. |
 | placement | The proof that no proposal is decided in two slots. |
 | latency, contention | The measurements. |
 | main, report, slot_report, latency_report, wording | The command and its report. |
