@@ -1,13 +1,6 @@
 # Notes
 
 ## Open questions
-- **May a classic quorum be half of the voters or fewer?** SPEC.md's condition alone would allow
-  5 voters with a fast quorum of 5 and a classic quorum of 1. But a coordinator that restarts runs a
-  second classic round, which could then miss the first one's decision. So such sizes are refused too.
-- **Should "Slots recovered" only count collisions?** It counts every slot where the coordinator opened
-  a classic round, even a needless one. With `timeout 100ms`, the sample reads 61% at its quietest rate,
-  with no cost in latency. Leaving out the slots with a fast quorum would hide the recoveries that beat
-  a slow voter, so the alternative is a second column, for split votes.
 - **Should a tiny timeout or a huge patience be refused?** Clients ask again at a fixed pace, and every
   message is simulated. The sample takes over 10 s with `timeout 1ms`, and longer with `loss 100%` and an
   hour's patience. Both are accepted. The alternatives are a limit on the retries, or backing off.
@@ -16,9 +9,12 @@
 1. Each slot decides at most one value, and no node ever learns another.
 2. Recovery always keeps a value that could have won the fast round.
 3. Quorum sizes are refused unless any two fast quorums and any classic quorum must share a voter.
+   A classic quorum must also be a majority, or a restarted coordinator could miss an earlier decision.
 4. A slot only decides a value that a client proposed for it.
 5. No proposal is decided in two slots, and a client only counts a win that really happened.
 6. The same scenario and options always give the same report.
+7. "Slots split" counts exactly the slots where the fast round had votes for two or more proposals, and
+   none of them got a fast quorum. It goes by the votes that were cast, whoever heard them.
 
 ## Other rules
 - A schedule doesn't name slots. A client uses the one after all that it has used or heard of.
