@@ -5,6 +5,7 @@ import ./cluster { Cluster }
 import ./coordinator { RecoveryMode }
 import ./messages { Value, Vote }
 import ./outcome { Outcome, Run, Win }
+import ./pacing
 import ./placement { none_is_decided_twice, only_losers_move, wins_are_real }
 import ./scenario { Scenario }
 import ./slot { ClientId }
@@ -79,7 +80,8 @@ fn FastRun.propose(edit self, value: Value) {
 fn FastRun.ask_voters(edit self, attempt: Attempt) {
   client = @scenario.proposals[attempt.value].client
   @cluster.send_to_voters(attempt.slot, :propose(attempt.value), :client(client))
-  @cluster.schedule(@cluster.now() + @scenario.timeout, :timeout(attempt))
+  timeout = pacing.next_timeout(@scenario.timeout, @cluster.now() - attempt.since)
+  @cluster.schedule(@cluster.now() + timeout, :timeout(attempt))
 }
 
 fn FastRun.time_out(edit self, attempt: Attempt) {

@@ -7,6 +7,7 @@ import ./client { SlotId }
 import ./cluster { Cluster }
 import ./messages { Value }
 import ./outcome { Outcome, Run, Win }
+import ./pacing
 import ./placement { none_is_decided_twice, only_losers_move, wins_are_real }
 import ./quorums { Quorums }
 import ./scenario { Scenario }
@@ -57,7 +58,8 @@ fn LeaderRun.ask_leader(edit self, value: Value) {
     :coordinator,
     :reaches_leader(value),
   )
-  @cluster.schedule(@cluster.now() + @scenario.timeout, :timeout(value))
+  timeout = pacing.next_timeout(@scenario.timeout, @waited(value))
+  @cluster.schedule(@cluster.now() + timeout, :timeout(value))
 }
 
 fn LeaderRun.time_out(edit self, value: Value) {
