@@ -1,9 +1,8 @@
 # Notes
 
 ## Open questions
-- **Should a tiny timeout or a huge patience be refused?** Clients ask again at a fixed pace, and every
-  message is simulated. The sample takes over 10 s with `timeout 1ms`, and longer with `loss 100%` and an
-  hour's patience. Both are accepted. The alternatives are a limit on the retries, or backing off.
+- **Should a tiny timeout be refused?** Every message is simulated, so the sample takes over 10 s with
+  `timeout 1ms`.
 
 ## Rules that must always hold
 1. Each slot decides at most one value, and no node ever learns another.
@@ -15,6 +14,9 @@
 6. The same scenario and options always give the same report.
 7. "Slots split" counts exactly the slots where the fast round had votes for two or more proposals, and
    none of them got a fast quorum. It goes by the votes that were cast, whoever heard them.
+8. However long the patience, a client times out at most 3,000 times on one slot, or on one proposal
+   through a leader.
+9. A client keeps the scenario's timeout until it has waited longer than 100 of them.
 
 ## Other rules
 - A schedule doesn't name slots. A client uses the one after all that it has used or heard of.

@@ -68,6 +68,11 @@ looks like `38ms` or `1.5s`. Declare a node above the lines that name it.
 | `timeout TIME` | How often a waiting client asks again, and calls on the coordinator. By default, 1ms over the longest round trip between nodes of different kinds. |
 | `patience TIME` | How long a client waits on one slot before it gives up. By default, 60s or 10 timeouts, whichever is longer. |
 
+A client that has waited long asks less often. Each time that it asks, its next timeout comes after
+the scenario's timeout, or after a hundredth of the time that it has waited (rounded down to whole
+microseconds), whichever is longer. Without a leader, that's the time on this slot, so a loser starts
+afresh. Through a leader, it's the time on the whole proposal.
+
 ## What's proved
 
 These hold for any number of voters, however messages are delayed, reordered, repeated or lost, and
@@ -132,6 +137,7 @@ Each message is also checked to be going to a kind of node that acts on it.
 |-|-|
 | messages, quorums, voter, learner, recovery, coordinator, client | The rules that each node follows. |
 | slot, safety, safety_lemmas | One slot's nodes together, and the proof that they agree. |
+| pacing | How often a waiting client asks, and the proof that it soon stops. |
 | scenario, scenario_file | The input. |
 | network, downtime, cluster, fast_run, leader_run, outcome | The simulation. |
 | placement | The proof that no proposal is decided in two slots. |

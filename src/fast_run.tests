@@ -49,6 +49,15 @@ test "a loser has all of its patience again in the next slot" {
   expect latencies(play("timeout 50ms\npatience 200ms\n" + collision)) == [190ms, 220ms]
 }
 
+// Ann wins after 100s, when timeouts are a second apart. Bob knows 30ms sooner, and times out in
+// his next slot after 100ms. Recovery then takes 160ms.
+test "a loser asks at the full pace again in the next slot" {
+  lines = "quorums fast 4 classic 3\ntimeout 100ms\npatience 200s\n"
+    + "down coordinator from 0ms until 100s\ndown w2 from 1s\n"
+  [some(ann), some(bob)] = latencies(play(lines + collision)) else panic("both win")
+  expect ann > 100s and bob == ann + 230ms
+}
+
 test "in a storm, each proposal is decided exactly once" (seed: u32, mode: RecoveryMode) {
   worlds.expect_each_decided_once(run(worlds.stormy(seed), mode, random.new(seed)))
 }

@@ -3,7 +3,11 @@
 // A wait is what patience covers: one slot without a leader, or a whole proposal through one.
 
 // How long after asking a client next times out.
-pub fn next_timeout(timeout: Duration, _waited: Duration) -> Duration { timeout }
+pub fn next_timeout(timeout: Duration, waited: Duration) -> Duration {
+  claim if 0ms <= waited <= timeout * 100 { result == timeout }
+
+  max(timeout, waited / 100)
+}
 
 // A scenario can give up to a year of patience, and the default can be 10 timeouts.
 pub spec fn is_in_range(timeout: Duration, patience: Duration) -> Bool {
@@ -21,4 +25,23 @@ spec fn is_one_wait(timeout: Duration, patience: Duration, asks: [Duration]) -> 
 pub proof fn times_out_at_most_3000_times(timeout: Duration, patience: Duration, asks: [Duration]) {
   require is_in_range(timeout, patience), is_one_wait(timeout, patience, asks)
   claim asks.size <= 3000
+
+  // By then even the quickest pace has passed a year, and any pace has passed 10 timeouts.
+  if asks.size > 3000 { waits_grow(timeout, patience, asks, 3000) }
+}
+
+// The microseconds that this many timeouts take, when the scenario's is just one.
+spec fn least_wait(timeouts: Int) -> Int {
+  claim result >= 0
+
+  if timeouts <= 0 { return 0 }
+  before = least_wait(timeouts - 1)
+  before + max(1, before / 100)
+}
+
+proof fn waits_grow(timeout: Duration, patience: Duration, asks: [Duration], at: Size) {
+  require timeout > 0ms, is_one_wait(timeout, patience, asks), at < asks.size
+  claim asks[at].micros() >= max(least_wait(at), at * timeout.micros())
+
+  if at > 0 { waits_grow(timeout, patience, asks, at - 1) }
 }

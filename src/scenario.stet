@@ -19,7 +19,7 @@ pub data Scenario {
   jitter: Duration,              // the most that a message may take on top of its delay
   loss: Probability,
   outages: List<Outage>,
-  timeout: Duration,   // how long a client waits before it asks again
+  timeout: Duration,   // how long a client waits before it asks again, until pacing slows it
   patience: Duration,  // how long a client keeps asking about one slot
   proposals: List<Proposal>,
 }

@@ -39,6 +39,19 @@ pub const far_voter = """
 
   """
 
+// The longest round trip is 100ms.
+pub const three_offices = """
+  voter v0 o0
+  voter v1 o1
+  voter v2 o2
+  client c0 o0
+  coordinator o1
+  delay o0 o1 20ms
+  delay o0 o2 50ms
+  delay o1 o2 40ms
+
+  """
+
 pub fn latencies(run: Run) -> List<Duration?> { run.outcomes.map(outcome => outcome.win?.latency) }
 
 // A busy schedule on a bad network. Every outage ends, so every proposal should win in the end.
