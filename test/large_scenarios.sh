@@ -22,4 +22,10 @@ play "a voter's outage after each proposal" 50000 '' "$propose; $blink"
 play 'a slot with many rounds' 200000 "$stuck\ntimeout 1s\npropose 0s vera x" "$crash"
 play 'proposals that all collide' 10000 '' 'print "propose 0s vera x\npropose 0s taro y"'
 play 'many clients in one office' 300 '' 'print "client c" i " tokyo"'
+
+# One client soon asks too seldom to open many rounds, so here a new one joins every ten minutes.
+silent='down virginia from 0s\ndown dublin from 0s'
+join='if (i % 600 == 0) print "client c" i " tokyo\npropose " i "s c" i " x"'
+play 'a slot with many rounds, for many clients' 200000 "$stuck\n$silent\ntimeout 1s" "$join; $crash"
+grep -q 'opens classic round 100000,' report || { echo 'too few rounds' >&2; code=1; }
 exit $code
