@@ -257,3 +257,25 @@ test "a client that asks less often gives up at its first timeout after its pati
       """)
   })
 }
+
+test "a tiny timeout is refused, with the shortest that would do" with scenarios {
+  (input, shortest) = each(
+    (offices + "timeout 0.1ms", "2.28ms"),
+    (offices + "timeout 0ms", "2.28ms"),
+    (three_offices + "timeout 0.999ms", "1ms"),
+    (three_offices + "timeout 1ms\njitter 5ms", "1.1ms"),
+  )
+  with_tool(() => {
+    expect run_command("--brief --samples 1", input: input) == CommandResult {
+      exit_code: 1,
+      stderr: "fastvotes: the timeout is too short: with these delays, it has to be at least {shortest}\n",
+    }
+  })
+}
+
+test "a timeout of exactly a hundredth of the longest round trip is accepted" with scenarios {
+  with_tool(() => {
+    expect run_command("--brief --samples 1", input: three_offices + "timeout 1ms").stdout
+      .contains("c0 in o0  81.0ms  40.0ms  leader by 41.0ms")
+  })
+}
