@@ -32,6 +32,8 @@ type Draft {
 }
 
 pub fn parse(text: Str) -> Scenario {
+  claim if succeeds { result.timeout * 100 >= result.longest_round_trip() }
+
   var draft = Draft {}
   for index, line in text.lines() {
     if line.is_blank() or line.trim().starts_with("#") { continue }

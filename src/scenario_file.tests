@@ -120,3 +120,22 @@ test "only the delays that messages take shape the timeout and the report" (seed
   expect parse(text).timeout == (2 * longest + 1) * 1ms
   expect report.write(parse(stretched), settings) == report.write(parse(text), settings)
 }
+
+test "a timeout is accepted just when 100 of them cover the longest round trip" (seed: u32) {
+  var rng = random.new(seed)
+  delay = rng.below(3_600_000_001 >> rng.below(32))
+  jitter = rng.below(3_600_000_001 >> rng.below(32))
+  text = "voter v a\nclient c b\ncoordinator a\ndelay a b {in_ms(delay)}\njitter {in_ms(jitter)}\n"
+  message = error_in(text + "timeout 0ms")
+  offered = message.words().last() else panic("the message has words")
+  expect message.contains("timeout")
+  expect not (offered.contains(".") and offered.ends_with("0ms"))
+
+  round_trip = 2 * (delay + jitter)
+  shortest = parse(text + "timeout {offered}").timeout.micros()
+  expect shortest > 0 and 100 * shortest >= round_trip
+  expect shortest == 1 or 100 * (shortest - 1) < round_trip
+  expect error_in(text + "timeout {in_ms(shortest - 1)}") == message
+}
+
+fn in_ms(micros: Int) -> Text { "{micros / 1000}.{(micros % 1000).zero_pad(3)}ms" }
