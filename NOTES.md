@@ -1,8 +1,7 @@
 # Notes
 
 ## Open questions
-- **Should a tiny timeout be refused?** Every message is simulated, so the sample takes over 10 s with
-  `timeout 1ms`.
+None.
 
 ## Rules that must always hold
 1. Each slot decides at most one value, and no node ever learns another.
@@ -45,5 +44,7 @@
   on all clients alike, and have the scenario's jitter and loss, but not its outages.
 - A delay or jitter can be up to an hour and any other time up to a year, in whole microseconds, so
   that the simulated clock stays in range.
+- A timeout of 0ms is refused as too short, even where messages take no time. There the message offers
+  `0.001ms`.
 - A name or a value with control characters is refused. In a value, each run of white space becomes one
   space.

@@ -73,6 +73,10 @@ the scenario's timeout, or after a hundredth of the time that it has waited (rou
 microseconds), whichever is longer. Without a leader, that's the time on this slot, so a loser starts
 afresh. Through a leader, it's the time on the whole proposal.
 
+A timeout under a hundredth of the longest round trip is refused. That's the round trip that the
+default timeout uses, jitter included. The message gives the shortest timeout that would be accepted,
+which is `2.28ms` for the sample.
+
 ## What's proved
 
 These hold for any number of voters, however messages are delayed, reordered, repeated or lost, and

@@ -9,6 +9,15 @@ pub fn next_timeout(timeout: Duration, waited: Duration) -> Duration {
   max(timeout, waited / 100)
 }
 
+// With less, a client would ask over 100 times before it could expect an answer.
+pub fn shortest_timeout(round_trip: Duration) -> Duration {
+  claim every micros: Int {
+    (micros >= result.micros()) == (micros > 0 and micros * 100 >= round_trip.micros())
+  }
+
+  max(round_trip.micros().ceil_div(100), 1) * 1us
+}
+
 // A scenario can give up to a year of patience, and the default can be 10 timeouts.
 pub spec fn is_in_range(timeout: Duration, patience: Duration) -> Bool {
   timeout > 0ms and patience <= max(24h * 365, timeout * 10)

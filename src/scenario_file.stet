@@ -1,4 +1,5 @@
 // Reads a scenario from text. README.md describes the lines.
+import ./pacing
 import ./quorums { Quorums }
 import ./scenario { Member, OfficeId, Outage, Probability, Proposal, Scenario }
 import ./slot { Node }
@@ -11,6 +12,7 @@ const default_patience = 60s
 const longest_time = 24h * 365
 const longest_delay = 1h
 
+type Patience = Duration where it <= longest_time
 type Milliseconds = Decimal(3)
 type Seconds = Decimal(6)
 
@@ -27,12 +29,13 @@ type Draft {
   loss: Probability? = none,
   outages: List<Outage> = [],
   timeout: Duration? = none,
-  patience: Duration? = none,
+  patience: Patience? = none,
   proposals: List<Proposal> = [],
 }
 
 pub fn parse(text: Str) -> Scenario {
   claim if succeeds { result.timeout * 100 >= result.longest_round_trip() }
+  claim if succeeds { pacing.is_in_range(result.timeout, result.patience) }
 
   var draft = Draft {}
   for index, line in text.lines() {
@@ -72,8 +75,8 @@ fn Draft.add_line(edit self, words: [Str]) {
     }
     ["jitter", time] => set_once(edit @jitter, parse_delay(time))
     ["loss", percent] => set_once(edit @loss, parse_percent(percent))
-    ["timeout", time] => set_once(edit @timeout, parse_wait(time))
-    ["patience", time] => set_once(edit @patience, parse_wait(time))
+    ["timeout", time] => set_once(edit @timeout, parse_time(time))
+    ["patience", time] => set_once(edit @patience, parse_patience(time))
     ["down", name, "from", from] => @add_outage(name, parse_time(from), none)
     ["down", name, "from", from, "until", until] => {
       @add_outage(name, parse_time(from), parse_time(until))
@@ -153,6 +156,13 @@ fn Draft.finish(take self) -> Scenario {
   // By default, a client never times out on a fast round that's going well.
   scenario.timeout = @timeout else (scenario.longest_round_trip() + 1ms)
   scenario.patience = @patience else max(default_patience, scenario.timeout * 10)
+
+  shortest = pacing.shortest_timeout(scenario.longest_round_trip())
+  if scenario.timeout < shortest {
+    least = Milliseconds.units(shortest.micros()).text().without_trailing_zeros()
+    fail invalid("the timeout is too short: with these delays, it has to be at least {least}ms")
+  }
+
   scenario
 }
 
@@ -198,10 +208,10 @@ fn parse_delay(word: Str) -> Duration {
   delay
 }
 
-fn parse_wait(word: Str) -> Duration {
-  wait = parse_time(word)
-  if wait == 0ms { fail invalid("a client has to wait for more than 0ms") }
-  wait
+fn parse_patience(word: Str) -> Patience {
+  patience = parse_time(word)
+  if patience == 0ms { fail invalid("a client has to wait for more than 0ms") }
+  patience
 }
 
 fn parse_size(word: Str) -> Size {

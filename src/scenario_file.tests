@@ -61,7 +61,7 @@ test "a bad line is refused with its number" {
     ("jitter -1ms", "-1ms isn't between 0ms and a year"),
     ("jitter 31536001s", "31536001s isn't between 0ms and a year"),
     ("jitter 3601s", "a delay can't be more than an hour"),
-    ("timeout 0s", "a client has to wait for more than 0ms"),
+    ("patience 0s", "a client has to wait for more than 0ms"),
     ("loss 101%", "expected a share from 0% to 100%, not \"101%\""),
     ("quorums fast -1 classic 2", "expected a number of voters, not \"-1\""),
     ("down ann from 0s", "only a voter or the coordinator can be down"),
@@ -81,6 +81,11 @@ test "unsafe quorums are refused" {
   expect error_in(nodes + "quorums fast 1 classic 2")
     == "quorums of fast 1 and classic 2 are refused for 2 voters: "
       + "two fast quorums and a classic quorum might share no voter"
+}
+
+test "a timeout of 0ms is refused, even where messages take no time" {
+  expect error_in("voter v oslo\nclient c oslo\ncoordinator oslo\ntimeout 0s")
+    == "the timeout is too short: with these delays, it has to be at least 0.001ms"
 }
 
 test "no word makes the reader panic" (word: Text) {
