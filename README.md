@@ -29,15 +29,19 @@ The report shows each slot's votes and the coordinator's reasoning:
 Then it gives the latency of your schedule, of a lone proposal from each client, and of random
 schedules at rising rates. In the sample, skipping the leader stops paying by one proposal a second:
 
-    Per second  Slots recovered  Fast mean       p95  Leader mean      p95            Quicker
-    0.05                   0.3%    150.1ms   191.6ms      159.3ms  215.8ms      fast by 9.2ms
+    Per second  Slots split  Slots recovered  Fast mean       p95  Leader mean      p95            Quicker
+    0.05               0.3%             0.3%    150.1ms   191.6ms      159.3ms  215.8ms      fast by 9.2ms
     ...
-    0.5                    1.2%    156.2ms   192.3ms      159.3ms  215.6ms      fast by 3.1ms
-    1                      2.2%    165.2ms   285.1ms      159.3ms  215.5ms    leader by 5.9ms
+    0.5                1.2%             1.2%    156.2ms   192.3ms      159.3ms  215.6ms      fast by 3.1ms
+    1                  2.2%             2.2%    165.2ms   285.1ms      159.3ms  215.5ms    leader by 5.9ms
     ...
-    20                    73.7%    778.7ms  2515.8ms      159.4ms  215.7ms  leader by 619.3ms
+    20                73.7%            73.7%    778.7ms  2515.8ms      159.4ms  215.7ms  leader by 619.3ms
 
-A slot counts as recovered if the coordinator opened a classic round, after a split or a timeout.
+A slot counts as split if the fast round had votes for two or more proposals, and none of them got a
+fast quorum. That goes by the votes that were cast, whoever heard them, and whether or not recovery
+followed. A slot counts as recovered if the coordinator opened a classic round, after a split or a
+timeout. So if many more slots are recovered than split, look to the timeout or the loss, and not to
+contention.
 
 | Option | Effect |
 |-|-|
@@ -106,6 +110,7 @@ src/latency.stet. The proofs stop there, so turning them into text is only teste
   that cast it.
 - A slot is undecided exactly when no round had a quorum for one value. Otherwise its winner is the
   value of the earliest round that had one.
+- A slot is split exactly when two or more proposals had fast votes, and none had a fast quorum.
 - Given each proposal's latency, the mean (in whole microseconds) and the p95 (the shortest time that
   covers 95%) are right. They cover just the proposals that won both ways, and the rest are counted.
 

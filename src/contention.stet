@@ -18,6 +18,7 @@ const network_stream = 1
 pub data Level {
   mean_gap: Duration,  // between one proposal and the next
   slots: Size,
+  split_slots: Int,
   recovered_slots: Int,
   latency: Comparison?,
 }
@@ -46,6 +47,7 @@ pub fn sweep(
     Level {
       mean_gap,
       slots: fast.slots.size,
+      split_slots: fast.slots.count(record => record.state.is_split()),
       recovered_slots: fast.slots.count(record => not record.recovery.is_empty()),
       latency: latency.compare(fast.outcomes, leader.outcomes),
     }

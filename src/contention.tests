@@ -114,6 +114,7 @@ test "each rate shows what its schedule would give as the scenario's own" (
     fast = fast_run.run(own, mode, rng)
     expect level.latency == latency.compare(fast.outcomes, leader_run.run(own, rng).outcomes)
     expect level.slots == fast.slots.size
+    expect level.split_slots == fast.slots.count(record => worlds.has_split(record.state))
     expect level.recovered_slots == fast.slots.count(record => record.state.coordinator.round > 0)
   }
 }

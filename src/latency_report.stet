@@ -49,7 +49,10 @@ pub fn no_contention(scenario: Scenario, outcomes: [(Outcome, Outcome)]) -> Text
 
 pub fn rising_contention(levels: [Level], samples: Int) -> Text {
   var rows: List<List<Text>> = [
-    ["Per second", "Slots recovered", "Fast mean", "p95", "Leader mean", "p95", "Quicker"],
+    [
+      "Per second", "Slots split", "Slots recovered", "Fast mean", "p95", "Leader mean", "p95",
+      "Quicker",
+    ],
   ]
   var notes = ""
   for level in levels {
@@ -65,8 +68,11 @@ pub fn rising_contention(levels: [Level], samples: Int) -> Text {
 }
 
 fn level_row(level: Level) -> List<Text> {
-  percent = 100.0 * F64(level.recovered_slots) / F64(level.slots)
-  var row: List<Text> = ["{rate(level)}", "{percent.to_fixed(1)}%"]
+  var row: List<Text> = [
+    "{rate(level)}",
+    share(level.split_slots, level.slots),
+    share(level.recovered_slots, level.slots),
+  ]
   if level.latency is some(both) {
     row += [both.fast.mean, both.fast.p95, both.leader.mean, both.leader.p95].map(time)
     row.push(quicker(both.fast.mean, both.leader.mean))
@@ -74,6 +80,8 @@ fn level_row(level: Level) -> List<Text> {
 
   row
 }
+
+fn share(count: Int, total: Size) -> Text { "{(100.0 * F64(count) / F64(total)).to_fixed(1)}%" }
 
 fn rate(level: Level) -> F64 { 1_000_000.0 / F64(level.mean_gap.micros()) }
 

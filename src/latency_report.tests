@@ -7,16 +7,17 @@ test "the table of contention says what its figures leave out" {
     Level {
       mean_gap: 20s,
       slots: 8,
+      split_slots: 2,
       recovered_slots: 1,
       latency: Comparison { fast, leader, left_out: 2 },
     },
-    Level { mean_gap: 50ms, slots: 8, recovered_slots: 0, latency: none },
+    Level { mean_gap: 50ms, slots: 8, split_slots: 3, recovered_slots: 0, latency: none },
   ]
   expect rising_contention(levels, 8) == """
     Latency as contention grows, with 8 proposals at random times in each row:
-      Per second  Slots recovered  Fast mean      p95  Leader mean     p95         Quicker
-      0.05                  12.5%     60.0ms  190.0ms       80.0ms  90.0ms  fast by 20.0ms
-      20                     0.0%
+      Per second  Slots split  Slots recovered  Fast mean      p95  Leader mean     p95         Quicker
+      0.05              25.0%            12.5%     60.0ms  190.0ms       80.0ms  90.0ms  fast by 20.0ms
+      20                37.5%             0.0%
       At 0.05 per second, the figures leave out 2 that didn't win both ways.
       At 20 per second, the figures leave out 8 that didn't win both ways.
 
@@ -46,6 +47,6 @@ test "a rate gets a note as soon as it leaves out one proposal" {
   left_out = each(0, 1)
   times = Summary { mean: 60ms, p95: 60ms }
   both = Comparison { fast: times, leader: times, left_out }
-  level = Level { mean_gap: 1s, slots: 8, recovered_slots: 0, latency: both }
+  level = Level { mean_gap: 1s, slots: 8, split_slots: 0, recovered_slots: 0, latency: both }
   expect rising_contention([level], 8).count("leave out") == left_out
 }

@@ -143,15 +143,56 @@ test "the rising rates get the recovery that was asked for" with scenarios {
   )
   var table = """
     Latency as contention grows, with 20 proposals at random times in each row:
-      Per second  Slots recovered  Fast mean     p95  Leader mean     p95           Quicker
+      Per second  Slots split  Slots recovered  Fast mean     p95  Leader mean     p95           Quicker
 
     """
   for rate in ["0.05", "0.1", "0.2", "0.5", "1", "2", "5", "10", "20"] {
-    table += "  {rate.pad_end(21)}{figures}\n"
+    table += "  {rate.pad_end(19)}0.0%           {figures}\n"
   }
 
   with_tool(() => {
     expect rising_rates("--samples 20 {options}", far_voter) == table
+  })
+}
+
+test "slots that only timed out aren't split" with scenarios {
+  with_tool(() => {
+    expect rising_rates("--samples 200", offices + "timeout 100ms").lines()[2].words().list()[..3]
+      == ["0.05", "0.0%", "56.5%"]
+  })
+}
+
+test "where no client times out, the slots that split are those that were recovered"
+    with scenarios {
+  set_time_limit(120s)
+  with_tool(() => {
+    expect rising_rates("--samples 200", offices + "timeout 1s") == """
+      Latency as contention grows, with 200 proposals at random times in each row:
+        Per second  Slots split  Slots recovered  Fast mean       p95  Leader mean      p95            Quicker
+        0.05               0.0%             0.0%    144.3ms   190.9ms      156.3ms  214.9ms     fast by 12.0ms
+        0.1                0.0%             0.0%    144.3ms   190.9ms      156.3ms  214.9ms     fast by 12.0ms
+        0.2                0.0%             0.0%    145.4ms   191.0ms      156.3ms  214.9ms     fast by 10.9ms
+        0.5                1.0%             1.0%    151.1ms   191.6ms      156.2ms  214.8ms      fast by 5.1ms
+        1                  3.0%             3.0%    164.8ms   314.3ms      156.4ms  215.9ms    leader by 8.4ms
+        2                  6.5%             6.5%    189.0ms   458.8ms      156.4ms  215.9ms   leader by 32.6ms
+        5                 22.5%            22.5%    306.3ms   901.9ms      156.6ms  215.8ms  leader by 149.7ms
+        10                44.5%            44.5%    503.1ms  1798.7ms      156.5ms  215.1ms  leader by 346.6ms
+        20                77.0%            77.0%    815.6ms  2775.5ms      156.8ms  215.8ms  leader by 658.8ms
+
+      """
+  })
+}
+
+test "a row with no latencies still has both shares" with scenarios {
+  input = "voter v0 o0\nvoter v1 o0\nvoter v2 o0\nclient c0 o0\ncoordinator o0\ndelay o0 o0 0.2ms\nloss 100%"
+  with_tool(() => {
+    table = rising_rates("--samples 2", input)
+    expect table.contains("""
+      Per second  Slots split  Slots recovered  Fast mean  p95  Leader mean  p95  Quicker
+        10                 0.0%             0.0%
+        20                 0.0%             0.0%
+      """)
+    expect table.count("leave out 2 that didn't win both ways") == 9
   })
 }
 

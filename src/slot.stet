@@ -4,7 +4,7 @@
 // order, many times or never.
 import ./coordinator { Coordinator, RecoveryMode }
 import ./learner { Learner }
-import ./messages { Message, Value, Vote, VoterId, fast_vote }
+import ./messages { Message, Value, Vote, VoterId, fast_round, fast_vote }
 import ./quorums { Quorums }
 import ./safety { History }
 import ./voter { Voter }
@@ -263,4 +263,20 @@ pub fn Slot.decision(self) -> Vote? {
   }
 
   votes.first_where(vote => @voters_for(vote).size >= @quorums.needed_in(vote.round))
+}
+
+// Whether rivals had fast votes and none of them a quorum, whether or not any node has found out.
+pub fn Slot.is_split(self) -> Bool {
+  claim result
+    == (@has_rivals() and not any value: Value { @history().is_decided(fast_vote(value)) })
+
+  @votes().count(vote => vote.round == fast_round) >= 2 and @decision()?.round != fast_round
+}
+
+spec fn Slot.has_rivals(self) -> Bool {
+  any a: Value, b: Value { a != b and @has_fast_vote_for(a) and @has_fast_vote_for(b) }
+}
+
+spec fn Slot.has_fast_vote_for(self, value: Value) -> Bool {
+  any id: VoterId { @sent.has(:voted(id, fast_vote(value))) }
 }

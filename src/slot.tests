@@ -23,6 +23,29 @@ test "a fast win that the coordinator never saw survives recovery and a restart"
   }
 }
 
+// The fast quorum is 4, and nobody hears these votes. Recovery then decides the slot.
+test "a slot is split if rivals have fast votes and none has a quorum" {
+  (values, is_split): (List<Value>, Bool) = each(
+    ([], false),
+    ([7], false),
+    ([7, 7, 7], false),
+    ([8, 7, 7, 7, 7], false),
+    ([7, 8], true),
+    ([7, 7, 7, 8], true),
+    ([7, 7, 8, 8, 9], true),
+  )
+  var slot = Slot(Quorums.usual(5), :classic, 0)
+  for value in 7..=9 { slot.propose(value) }
+  for id, value in values { _ = slot.deliver(:propose(value), :voter(id)) }
+  expect slot.is_split() == is_split
+
+  _ = slot.deliver(:propose(9), :coordinator)
+  slot.ask([2, 3, 4], :prepare(1))
+  :accepting(_, choice) = slot.coordinator.phase else panic("three promises are enough")
+  slot.ask([2, 3, 4], :accept(Vote { round: 1, value: choice.value }))
+  expect slot.decision() is not none and slot.is_split() == is_split
+}
+
 test "a reply says whether it has been sent before" {
   var slot = Slot(Quorums.usual(3), :classic, 0)
   slot.propose(7)

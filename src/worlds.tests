@@ -113,6 +113,15 @@ pub fn winning_votes(slot: Slot) -> List<Vote> {
   })
 }
 
+pub fn has_split(slot: Slot) -> Bool {
+  var rivals = Set<Value>()
+  for message in slot.sent {
+    if message is :voted(_, vote) and vote.round == 0 { rivals.add(vote.value) }
+  }
+
+  rivals.size >= 2 and winning_votes(slot).all(vote => vote.round != 0)
+}
+
 fn slots_won_by(run: Run, value: Value) -> List<Int> {
   List
     .filled_by(run.slots.size, id => id)
