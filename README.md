@@ -103,6 +103,15 @@ argument.
 - No proposal is decided in two slots.
 - A client only counts a win if a quorum voted for its proposal, in one round of that slot.
 
+These hold of the pace that clients are given: see src/pacing.stet, and `parse` in
+src/scenario_file.stet. That the runs keep to that pace is only tested, and so is finding the longest
+round trip.
+
+- In any scenario that's accepted, the pace allows at most 3,000 timeouts on one slot, or on one
+  proposal through a leader.
+- The pace is the scenario's timeout until a client has waited longer than 100 of them.
+- No scenario is accepted with a timeout under a hundredth of the longest round trip.
+
 These hold of the facts that the report is written from: see the end of src/slot.stet, and
 src/latency.stet. The proofs stop there, so turning them into text is only tested.
 
@@ -133,12 +142,15 @@ Each message is also checked to be going to a kind of node that acts on it.
   delays on random networks, and the rising rates with figures worked out from the jitter and loss.
 - Each table comes from the right runs, with the options that were given, and has each figure in the
   right row and column.
+- The split slots are counted correctly, from each row's run without a leader.
 - The report's words. On random faulty networks, each slot's votes and winner are read back from the
   text and compared with the messages that were sent. So is each recovery, and every sentence of its
   reasoning is held to the reports above it.
 - The same scenario and options give the same report.
-- Reading scenarios, and the network's timing.
-- Schedules with tens of thousands of proposals and outages take seconds.
+- Reading scenarios, and the network's timing. The timeout that a refusal offers is the shortest that's
+  accepted.
+- Schedules with tens of thousands of proposals and outages take seconds, and so does the sample with a
+  year's wait for the coordinator.
 
 ## The code
 
@@ -146,7 +158,7 @@ Each message is also checked to be going to a kind of node that acts on it.
 |-|-|
 | messages, quorums, voter, learner, recovery, coordinator, client | The rules that each node follows. |
 | slot, safety, safety_lemmas | One slot's nodes together, and the proof that they agree. |
-| pacing | How often a waiting client asks, and the proof that it soon stops. |
+| pacing | How often a waiting client asks, and the proof that it times out at most 3,000 times. |
 | scenario, scenario_file | The input. |
 | network, downtime, cluster, fast_run, leader_run, outcome | The simulation. |
 | placement | The proof that no proposal is decided in two slots. |
