@@ -16,6 +16,11 @@ None.
 8. However long the patience, a client times out at most 3,000 times on one slot, or on one proposal
    through a leader.
 9. A client keeps the scenario's timeout until it has waited longer than 100 of them.
+10. If there are rates, a random schedule never draws a client without one.
+11. A plan lists every allowed setup exactly once, best first, and none with quorums that would be
+    refused or that survive too few voters down.
+12. Every setup in a plan plays the same proposals with the same seed. On the scenario's schedule, each
+    proposal fares just as in the report for the scenario rewritten to that setup.
 
 ## Other rules
 - A schedule doesn't name slots. A client uses the one after all that it has used or heard of.
@@ -37,11 +42,18 @@ None.
   `quorums` says, and its clients learn straight from the votes. After a crash, it needs new promises for
   the slots that it had already given out.
 - Nodes take no time to work, and links never fill up.
-- Means and p95s leave out a proposal that either way gave up on, and the report says so.
+- In the report and the table of rising rates, means and p95s leave out a proposal that either way gave
+  up on, and a note says so. A plan's rows cover all that each setup won, and its "Quicker" compares
+  those means, even if the two setups gave up on different proposals.
 - Times are printed to 0.1ms, and "Quicker" compares them as they're printed.
 - A delay that no message takes has no effect, though every pair of offices needs one.
+- In a plan, `down coordinator` applies to each setup's coordinator or leader, wherever it is.
+- A random schedule starts at 0ms, so a plan with rates only meets the outages that come before its
+  proposals are done.
 - The rising rates run from about one proposal in 100 round trips to about five in each. Those runs draw
-  on all clients alike, and have the scenario's jitter and loss, but not its outages.
+  on the clients in proportion to their rates, or on all alike if there are none. They have the
+  scenario's jitter and loss, but not its outages. In a plan, the round trip is the best fast setup's,
+  and the best leader has the timeout and patience of its own office.
 - A delay or jitter can be up to an hour and any other time up to a year, in whole microseconds, so
   that the simulated clock stays in range.
 - A timeout of 0ms is refused as too short, even where messages take no time. There the message offers
