@@ -56,6 +56,7 @@ None.
   and the best leader has the timeout and patience of its own office.
 - A delay or jitter can be up to an hour and any other time up to a year, in whole microseconds, so
   that the simulated clock stays in range.
+- A rate goes by its value, as a time does, so `2.5000` is accepted and `2.5001` isn't.
 - A timeout of 0ms is refused as too short, even where messages take no time. There the message offers
   `0.001ms`.
 - A name or a value with control characters is refused. In a value, each run of white space becomes one

@@ -65,6 +65,7 @@ looks like `38ms` or `1.5s`. Declare a node above the lines that name it.
 | `coordinator OFFICE` | Where the coordinator is, and the leader that it's compared with. |
 | `delay OFFICE OFFICE TIME` | The one-way delay, needed for each pair. Within an office, it's 0ms unless given. |
 | `propose TIME CLIENT VALUE` | A proposal. The value is the rest of the line. |
+| `rate CLIENT NUMBER` | A client's proposals per second, from 0.001 to 100000 with up to three decimals. If there are rates, random schedules draw clients in proportion to them, and never one without. |
 | `quorums fast SIZE classic SIZE` | By default, classic is a majority, and fast is the smallest safe size beside it. |
 | `jitter TIME` | Each message takes up to this much longer. |
 | `loss PERCENT` | The share of messages that are lost, such as `2%`. |

@@ -40,7 +40,7 @@ pub fn sweep(
   seed: Int,
 ) -> List<Level> {
   mean_gaps(scenario.longest_round_trip()).map(mean_gap => {
-    proposals = random_schedule(scenario.clients.size, mean_gap, samples, seed)
+    proposals = random_schedule(scenario, mean_gap, samples, seed)
     busy = with_schedule(scenario, proposals)
     fast = fast_run.run(busy, mode, random.stream(seed, network_stream))
     leader = leader_run.run(busy, random.stream(seed, network_stream))
@@ -71,20 +71,49 @@ fn mean_gaps(round_trip: Duration) -> List<Duration> {
   gaps.filter(gap => scale / 5 <= gap <= scale * 100).reversed()
 }
 
-// Proposals come independently of each other, and from each client alike.
+// Proposals come independently of each other. They come from the clients in proportion to their
+// rates, or from each alike if there are none.
 fn random_schedule(
-  clients: Size,
+  scenario: Scenario,
   mean_gap: Duration,
   count: SampleSize,
   seed: Int,
 ) -> List<Proposal> {
+  claim result.size == count
+  claim every proposal in result {
+    scenario.rates.is_empty() or scenario.rates.has(proposal.client)
+  }
+
+  tickets = List.filled_by(scenario.clients.size, client => tickets_of(scenario, client))
+  total = tickets.sum()
   var rng = random.stream(seed, schedule_stream)
   var proposals = List<Proposal>(), at = 0ms
   for _ in 0..count {
-    proposals.push(Proposal { at, client: rng.below(clients), text: "" })
+    proposals.push(Proposal { at, client: holder(tickets, rng.below(total)), text: "" })
     seconds = -mean_gap.float_seconds() * (1.0 - rng.float()).ln()
     at += Duration.from_float_seconds(seconds) else panic("a gap is under 37 times the mean")
   }
 
   proposals
+}
+
+fn tickets_of(scenario: Scenario, client: ClientId) -> Size {
+  if scenario.rates.is_empty() { 1 } else { scenario.rates.get(client)?.units else 0 }
+}
+
+// Tickets are numbered from 0, and dealt to the clients in order.
+fn holder(tickets: [Size], drawn: Int) -> ClientId {
+  require drawn >= 0
+  claim 0 <= result < tickets.size
+  claim 0 <= drawn - tickets[..result].sum() < tickets[result]
+
+  var dealt = 0
+  for client, held in tickets {
+    invariant dealt == tickets[..client].sum() and dealt <= drawn
+
+    dealt += held
+    if drawn < dealt { return client }
+  }
+
+  panic("the ticket is one of those that were dealt")
 }

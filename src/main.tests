@@ -1,6 +1,6 @@
 // These tests run the real main on a simulated machine.
 import server/scenarios { CommandResult, run_command, write_file }
-import ./worlds { collision, far_voter, three_offices, two_coasts }
+import ./worlds { collision, far_voter, three_cities, three_offices, two_coasts }
 
 const offices: Str = embed "../scenarios/offices.txt"
 
@@ -318,5 +318,39 @@ test "a timeout of exactly a hundredth of the longest round trip is accepted" wi
   with_tool(() => {
     expect run_command("--brief --samples 1", input: three_offices + "timeout 1ms").stdout
       .contains("c0 in o0  81.0ms  40.0ms  leader by 41.0ms")
+  })
+}
+
+// Only bob proposes, so nothing collides. Even so, ann has her lone proposal.
+test "the rising rates keep their rows, and draw only on the clients with a rate" with scenarios {
+  input = three_cities + "coordinator delhi\nrate bob 0.001"
+  var expected = """
+    With 3 voters, a fast quorum is 3 and a classic quorum is 2.
+    The coordinator is in delhi, and uses classic recovery.
+    Clients time out after 141.0ms.
+
+    Latency of a lone proposal, with no jitter, loss or outage:
+      Client            Fast   Leader  Quicker
+      ann in paris   100.0ms  100.0ms  neither
+      bob in boston  140.0ms  140.0ms  neither
+
+    Latency as contention grows, with 30 proposals at random times in each row:
+      Per second  Slots split  Slots recovered  Fast mean      p95  Leader mean      p95  Quicker
+
+    """
+  for rate in ["0.1", "0.2", "0.5", "1", "2", "5", "10", "20"] {
+    expected += "  {rate.pad_end(19)}0.0%             0.0%    140.0ms  140.0ms      140.0ms  140.0ms  neither\n"
+  }
+
+  with_tool(() => {
+    expect run_command("--brief --samples 30", input: input).stdout == expected
+  })
+}
+
+test "a bad rate is refused with its line" with scenarios {
+  input = three_cities + "coordinator delhi\nrate ann 100000\nrate bob 0.0005"
+  with_tool(() => {
+    result = run_command("", input: input)
+    expect result.exit_code == 1 and result.stdout == "" and result.stderr.contains("line 11")
   })
 }

@@ -4,6 +4,8 @@ import ./slot { ClientId, Node }
 
 pub type OfficeId = Int
 pub type Probability = F64 where 0.0 <= it <= 1.0
+pub type PerSecond = Decimal(3)
+pub type Rate = PerSecond where 0.001 <= it <= 100_000
 
 pub data Member { name: Text, office: OfficeId }
 pub data Proposal { at: Duration, client: ClientId, text: Text }
@@ -22,6 +24,7 @@ pub data Scenario {
   timeout: Duration,   // how long a client waits before it asks again, until pacing slows it
   patience: Duration,  // how long a client keeps asking about one slot
   proposals: List<Proposal>,
+  rates: Map<ClientId, Rate>,
 }
 
 pub fn Scenario.delay(self, from: Node, to: Node) -> Duration {

@@ -1,8 +1,8 @@
 // Reads a scenario from text. README.md describes the lines.
 import ./pacing
 import ./quorums { Quorums }
-import ./scenario { Member, OfficeId, Outage, Probability, Proposal, Scenario }
-import ./slot { Node }
+import ./scenario { Member, OfficeId, Outage, PerSecond, Probability, Proposal, Rate, Scenario }
+import ./slot { ClientId, Node }
 
 pub data Invalid { message: Text }
 
@@ -31,6 +31,7 @@ type Draft {
   timeout: Duration? = none,
   patience: Patience? = none,
   proposals: List<Proposal> = [],
+  rates: Map<ClientId, Rate> = Map(),
 }
 
 pub fn parse(text: Str) -> Scenario {
@@ -67,9 +68,10 @@ fn Draft.add_line(edit self, words: [Str]) {
     }
     ["delay", from, to, time] => @add_delay(from, to, parse_delay(time))
     ["propose", time, name, _, ..] => {
-      :client(client) = @node(name) else fail invalid("{name} isn't a client")
+      client = @client(name)
       @proposals.push(Proposal { at: parse_time(time), client, text: words[3..].join(" ") })
     }
+    ["rate", name, number] => @add_rate(name, parse_rate(number))
     ["quorums", "fast", fast, "classic", classic] => {
       set_once(edit @quorum_sizes, (parse_size(fast), parse_size(classic)))
     }
@@ -93,6 +95,7 @@ table form_after(keyword: Str) -> Str? {
   "coordinator"                       => "OFFICE"
   "delay"                             => "OFFICE OFFICE TIME"
   "propose"                           => "TIME CLIENT VALUE"
+  "rate"                              => "CLIENT NUMBER"
   "quorums"                           => "fast SIZE classic SIZE"
   "jitter" or "timeout" or "patience" => "TIME"
   "loss"                              => "PERCENT"
@@ -109,6 +112,11 @@ fn Draft.node(self, name: Str) -> Node {
   @nodes.get(name) else fail invalid("no line above this one declares {name}")
 }
 
+fn Draft.client(self, name: Str) -> ClientId {
+  :client(id) = @node(name) else fail invalid("{name} isn't a client")
+  id
+}
+
 // An office is declared by being mentioned.
 fn Draft.office(edit self, name: Str) -> OfficeId {
   if @offices.find_where(office => office == name) is some(id) { return id }
@@ -122,6 +130,12 @@ fn Draft.add_delay(edit self, from: Str, to: Str, delay: Duration) {
   if @delays.has((a, b)) { fail invalid("{from} and {to} already have a delay") }
   @delays[(a, b)] = delay
   @delays[(b, a)] = delay
+}
+
+fn Draft.add_rate(edit self, name: Str, rate: Rate) {
+  client = @client(name)
+  if @rates.has(client) { fail invalid("{name} already has a rate") }
+  @rates[client] = rate
 }
 
 fn Draft.add_outage(edit self, name: Str, from: Duration, until: Duration?) {
@@ -151,6 +165,7 @@ fn Draft.finish(take self) -> Scenario {
     timeout: 0ms,
     patience: 0ms,
     proposals: @proposals,
+    rates: @rates,
   }
 
   // By default, a client never times out on a fast round that's going well.
@@ -212,6 +227,11 @@ fn parse_patience(word: Str) -> Patience {
   patience = parse_time(word)
   if patience == 0ms { fail invalid("a client has to wait for more than 0ms") }
   patience
+}
+
+fn parse_rate(word: Str) -> Rate {
+  if PerSecond.read(word) is some(number) and Rate.of(number) is some(rate) { return rate }
+  fail invalid("expected a rate from 0.001 to 100000, with up to three decimals, not \"{word}\"")
 }
 
 fn parse_size(word: Str) -> Size {

@@ -45,6 +45,19 @@ test "proposals and outages name their nodes" {
   expect scenario.outages[1] == Outage { node: :coordinator, from: 0s, until: 2s }
 }
 
+test "a rate is from 0.001 to 100000, with up to three decimals" {
+  (number, thousandths) = each(("0.001", 1), ("2.5", 2500), ("100000", 100_000_000))
+  expect parse(nodes + "rate ann {number}").rates.get(0)?.units == thousandths
+}
+
+test "any other rate is refused" {
+  number = each("0", "-1", "0.0005", "1.2345", "100000.001", "99999999999999999999", "2/s")
+  expect error_in(nodes + "rate ann {number}")
+    == "line 7: expected a rate from 0.001 to 100000, with up to three decimals, not \"{number}\""
+}
+
+expect error_in(nodes + "rate ann 1\nrate ann 1") == "line 8: ann already has a rate"
+
 test "a bad line is refused with its number" {
   (line, message) = each(
     ("vote v3 oslo", "no line can begin with \"vote\""),
@@ -56,6 +69,10 @@ test "a bad line is refused with its number" {
     ("propose 0ms ann", "expected \"propose TIME CLIENT VALUE\""),
     ("propose 0ms bob x", "no line above this one declares bob"),
     ("propose 0ms v1 x", "v1 isn't a client"),
+    ("rate ann", "expected \"rate CLIENT NUMBER\""),
+    ("rate bob 1", "no line above this one declares bob"),
+    ("rate v1 1", "v1 isn't a client"),
+    ("rate coordinator 1", "coordinator isn't a client"),
     ("jitter 5", "expected a time such as 38ms or 1.5s, not \"5\""),
     ("jitter 0.0001ms", "expected a time such as 38ms or 1.5s, not \"0.0001ms\""),
     ("jitter -1ms", "-1ms isn't between 0ms and a year"),
@@ -89,7 +106,7 @@ test "a timeout of 0ms is refused, even where messages take no time" {
 }
 
 test "no word makes the reader panic" (word: Text) {
-  for start in ["jitter", "loss", "quorums fast 2 classic", "down v1 from", ""] {
+  for start in ["jitter", "loss", "quorums fast 2 classic", "down v1 from", "rate ann", ""] {
     for unit in ["", "ms", "s", "%"] { _ = error_in("{nodes}{start} {word}{unit}") }
   }
 }

@@ -52,6 +52,19 @@ pub const three_offices = """
 
   """
 
+// It has no coordinator yet.
+pub const three_cities = """
+  voter v0 paris
+  voter v1 boston
+  voter v2 delhi
+  client ann paris
+  client bob boston
+  delay paris boston 40ms
+  delay paris delhi 50ms
+  delay boston delhi 70ms
+
+  """
+
 pub fn latencies(run: Run) -> List<Duration?> { run.outcomes.map(outcome => outcome.win?.latency) }
 
 // A busy schedule on a bad network. Every outage ends, so every proposal should win in the end.
