@@ -1,7 +1,14 @@
 // What to simulate: where the nodes are, how the network treats them and what clients propose.
+import ./pacing
 import ./quorums { Quorums }
 import ./slot { ClientId, Node }
 
+const default_patience = 60s
+
+// A run adds many times together, and the sum has to stay within a Duration's range.
+pub const longest_time = 24h * 365
+
+pub type Patience = Duration where it <= longest_time
 pub type OfficeId = Int
 pub type Probability = F64 where 0.0 <= it <= 1.0
 pub type PerSecond = Decimal(3)
@@ -21,10 +28,30 @@ pub data Scenario {
   jitter: Duration,              // the most that a message may take on top of its delay
   loss: Probability,
   outages: List<Outage>,
+  given_timeout: Duration?,
+  given_patience: Patience?,
   timeout: Duration,   // how long a client waits before it asks again, until pacing slows it
   patience: Duration,  // how long a client keeps asking about one slot
   proposals: List<Proposal>,
   rates: Map<ClientId, Rate>,
+}
+
+pub data TimeoutTooShort { shortest: Duration }
+
+// A timeout or a patience that wasn't given depends on where the coordinator is.
+pub fn Scenario.with_coordinator_in(self, office: OfficeId) -> Scenario {
+  claim if succeeds { result.timeout * 100 >= result.longest_round_trip() }
+  claim if succeeds { pacing.is_in_range(result.timeout, result.patience) }
+
+  var moved = Scenario { ..self, coordinator: office }
+
+  // By default, a client never times out on a fast round that's going well.
+  moved.timeout = @given_timeout else (moved.longest_round_trip() + 1ms)
+  moved.patience = @given_patience else max(default_patience, moved.timeout * 10)
+
+  shortest = pacing.shortest_timeout(moved.longest_round_trip())
+  if moved.timeout < shortest { fail TimeoutTooShort { shortest } }
+  moved
 }
 
 pub fn Scenario.delay(self, from: Node, to: Node) -> Duration {

@@ -1,18 +1,16 @@
 // Reads a scenario from text. README.md describes the lines.
 import ./pacing
 import ./quorums { Quorums }
-import ./scenario { Member, OfficeId, Outage, PerSecond, Probability, Proposal, Rate, Scenario }
+import ./scenario {
+  Member, OfficeId, Outage, Patience, PerSecond, Probability, Proposal, Rate, Scenario,
+  longest_time,
+}
 import ./slot { ClientId, Node }
 
 pub data Invalid { message: Text }
 
-const default_patience = 60s
-
-// A run adds many times together, and the sum has to stay within a Duration's range.
-const longest_time = 24h * 365
 const longest_delay = 1h
 
-type Patience = Duration where it <= longest_time
 type Milliseconds = Decimal(3)
 type Seconds = Decimal(6)
 
@@ -152,7 +150,7 @@ fn Draft.finish(take self) -> Scenario {
   quorums = @quorums()
   count = @offices.size
   delays = List.filled_by(count, from => List.filled_by(count, to => @delay(from, to)))
-  var scenario = Scenario {
+  scenario = Scenario {
     voters: @voters,
     clients: @clients,
     coordinator,
@@ -162,23 +160,18 @@ fn Draft.finish(take self) -> Scenario {
     jitter: @jitter else 0ms,
     loss: @loss else 0.0,
     outages: @outages,
+    given_timeout: @timeout,
+    given_patience: @patience,
     timeout: 0ms,
     patience: 0ms,
     proposals: @proposals,
     rates: @rates,
   }
 
-  // By default, a client never times out on a fast round that's going well.
-  scenario.timeout = @timeout else (scenario.longest_round_trip() + 1ms)
-  scenario.patience = @patience else max(default_patience, scenario.timeout * 10)
-
-  shortest = pacing.shortest_timeout(scenario.longest_round_trip())
-  if scenario.timeout < shortest {
-    least = Milliseconds.units(shortest.micros()).text().without_trailing_zeros()
+  scenario.with_coordinator_in(coordinator) catch e {
+    least = Milliseconds.units(e.shortest.micros()).text().without_trailing_zeros()
     fail invalid("the timeout is too short: with these delays, it has to be at least {least}ms")
   }
-
-  scenario
 }
 
 fn Draft.quorums(self) -> Quorums {
