@@ -36,6 +36,23 @@ pub fn Quorums.usual(voters: Size) -> Quorums {
   Quorums { voters, fast: voters - (classic - 1) / 2, classic }
 }
 
+// The smallest classic size that's accepted beside this fast one, if any is.
+pub fn Quorums.smallest_beside(voters: Size, fast: Size) -> Quorums? {
+  claim if result is some(quorums) { quorums.voters == voters and quorums.fast == fast }
+  claim every other: Quorums {
+    if other.voters == voters and other.fast == fast {
+      result is some(quorums) and quorums.classic <= other.classic
+    }
+  }
+
+  classic = max(majority(voters), 2 * (voters - fast) + 1)
+  if fast > voters or classic > voters { return none }
+  Quorums { voters, fast, classic }
+}
+
+// How many voters can be down while a classic quorum can still be met.
+pub fn Quorums.survives(self) -> Size { @voters - @classic }
+
 pub fn Quorums.needed_in(self, round: Round) -> Size {
   if round == fast_round { @fast } else { @classic }
 }
