@@ -1,4 +1,4 @@
-// Compares two runs of one schedule: without a leader and with one.
+// Sums up a run, or compares two runs of one schedule: without a leader and with one.
 import ./outcome { Outcome }
 
 pub data Summary { mean: Duration, p95: Duration }
@@ -53,6 +53,23 @@ pub fn compare(fast: [Outcome], leader: [Outcome]) -> Comparison? {
     fast: try summarize(fast_times),
     leader: try summarize(leader_times),
     left_out: fast.size - fast_times.size,
+  }
+}
+
+// The latency covers the proposals that won, and is none if none did.
+pub data Score { gave_up: Int, latency: Summary? }
+
+pub fn score(run: [Outcome]) -> Score {
+  claim result.gave_up == run.count(outcome => outcome.win is none)
+  claim if result.latency is some(summary) {
+    summary.describes(run.filter_map(outcome => outcome.win?.latency))
+  } else {
+    result.gave_up == run.size
+  }
+
+  Score {
+    gave_up: run.count(outcome => outcome.win is none),
+    latency: summarize(run.filter_map(outcome => outcome.win?.latency)),
   }
 }
 

@@ -16,3 +16,9 @@ test "a proposal that either run gave up on is left out of both" {
 
   expect compare([gave_up], [won_after(1ms)]) is none
 }
+
+test "a run's score covers all that it won, and counts the rest" {
+  expect score([won_after(1ms), Outcome {}, won_after(3ms)])
+    == Score { gave_up: 1, latency: Summary { mean: 2ms, p95: 3ms } }
+  expect score([Outcome {}, Outcome {}]) == Score { gave_up: 2, latency: none }
+}

@@ -1,0 +1,58 @@
+// Plays the same traffic in every allowed setup, and ranks them.
+import random
+import ./fast_run
+import ./latency { Score }
+import ./leader_run
+import ./outcome { Run }
+import ./quorums { Quorums }
+import ./scenario { OfficeId, Scenario }
+import ./setups { Setup }
+import ./wording { rounded }
+
+pub data Trial { setup: Setup, score: Score }
+
+pub data Plan {
+  proposals: Size,
+  trials: List<Trial>,  // best first
+  left_out: List<OfficeId>,
+}
+
+pub type Refusal = no_traffic | cannot_survive(most: Size)
+
+// `survive` is how many voters may be down. By default, it's the most that a majority survives.
+pub fn make(scenario: Scenario, survive: Int?, seed: Int) -> Plan {
+  most = Quorums.usual(scenario.voters.size).survives()
+  down = survive else most
+  if down > most { fail Refusal.cannot_survive(most) }
+  if scenario.proposals.is_empty() { fail Refusal.no_traffic }
+
+  trials = setups.allowed(scenario, down).map(setup => {
+    Trial { setup, score: latency.score(play(scenario, setup, random.new(seed)).outcomes) }
+  })
+
+  offices = List.filled_by(scenario.offices.size, office => office)
+  Plan {
+    proposals: scenario.proposals.size,
+    trials: trials.sorted_by(trial => rank(trial)),
+    left_out: offices.filter(office => setups.is_left_out(scenario, office)),
+  }
+}
+
+fn play(scenario: Scenario, setup: Setup, take rng: random.Rng) -> Run {
+  rewritten = setup.apply_to(scenario)
+  match setup.protocol {
+    :leader => leader_run.run(rewritten, rng)
+    :fast(_, mode) => fast_run.run(rewritten, mode, rng)
+  }
+}
+
+// Lower is better. A setup that won nothing has no times, and only ties with others that have none.
+fn rank(trial: Trial) -> (Int, Duration, Duration, Bool, OfficeId, Int, Bool) {
+  (gave_up, office) = (trial.score.gave_up, trial.setup.office)
+  (mean, p95) =
+    trial.score.latency.map(won => (rounded(won.mean), rounded(won.p95))) else (0ms, 0ms)
+  match trial.setup.protocol {
+    :leader => (gave_up, mean, p95, false, office, 0, false)
+    :fast(quorums, mode) => (gave_up, mean, p95, true, office, quorums.fast, mode == :coordinated)
+  }
+}
