@@ -85,7 +85,7 @@ fn share(count: Int, total: Size) -> Text { "{(100.0 * F64(count) / F64(total)).
 
 fn rate(level: Level) -> F64 { 1_000_000.0 / F64(level.mean_gap.micros()) }
 
-fn quicker(fast: Duration, leader: Duration) -> Text {
+pub fn quicker(fast: Duration, leader: Duration) -> Text {
   saving = rounded(leader) - rounded(fast)
   if saving == 0ms { return "neither" }
   if saving > 0ms { "fast by {time(saving)}" } else { "leader by {time(-saving)}" }
@@ -94,7 +94,7 @@ fn quicker(fast: Duration, leader: Duration) -> Text {
 fn latency_of(outcome: Outcome) -> Text { outcome.win.map(win => time(win.latency)) else "gave up" }
 
 // The first row holds the headings.
-fn section(title: Str, rows: [List<Text>]) -> Text {
+pub fn section(title: Str, rows: [List<Text>]) -> Text {
   var alignments = List.filled(rows[0].size, unicode.Align.right), text = "{title}:\n"
   alignments[0] = :left
   for line in unicode.format_table(rows, alignments).lines() { text += "  {line}\n" }

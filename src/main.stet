@@ -1,12 +1,16 @@
-// The command. It exits with 1 if the scenario is refused, 2 if it can't be read or an option is
-// wrong, and 3 if the report can't be written.
+// The command. It exits with 1 if the scenario or the plan is refused, 2 if the scenario can't be
+// read or an option is wrong, and 3 if the report can't be written.
 import cli
 import io
 import system
 import ./contention { SampleSize }
 import ./coordinator { RecoveryMode }
+import ./plan
+import ./plan_report
 import ./report { Settings }
 import ./scenario_file
+
+type VoterCount = Int where it >= 0, "can't be negative"
 
 // Simulates Fast Paxos on the scenario in FILE, or on standard input.
 data Options {
@@ -15,7 +19,9 @@ data Options {
   seed: Int = 1,                      // picks the jitter, the losses and the random schedules
   samples: SampleSize = 1000,         // proposals at each level of contention
   brief: Bool,                        // leave out each slot's votes
-}
+  plan: Bool,                         // rank every setup, in place of the report
+  survive: VoterCount?,               // voters down that each planned setup has to survive
+} where plan or survive is none, "--survive needs --plan"
 
 Options is cli.Cli { file as "FILE", recovery as "--recovery" }
 
@@ -32,7 +38,16 @@ fn main() -> u8 {
     shows_slots: not options.brief,
   }
 
-  output = report.write(scenario, settings)
+  output = if options.plan {
+    planned = plan.make(scenario, options.survive, options.seed) catch refusal {
+      return stop(1, plan_report.explain(refusal))
+    }
+
+    plan_report.write(scenario, planned)
+  } else {
+    report.write(scenario, settings)
+  }
+
   io.with_stdout(add => add(output)) catch e { return stop(3, "the report is incomplete: {e}") }
   0
 }

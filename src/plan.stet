@@ -15,6 +15,8 @@ pub data Plan {
   proposals: Size,
   trials: List<Trial>,  // best first
   left_out: List<OfficeId>,
+  best_fast: Trial,
+  best_leader: Trial,
 }
 
 pub type Refusal = no_traffic | cannot_survive(most: Size)
@@ -26,15 +28,23 @@ pub fn make(scenario: Scenario, survive: Int?, seed: Int) -> Plan {
   if down > most { fail Refusal.cannot_survive(most) }
   if scenario.proposals.is_empty() { fail Refusal.no_traffic }
 
-  trials = setups.allowed(scenario, down).map(setup => {
+  var trials = setups.allowed(scenario, down).map(setup => {
     Trial { setup, score: latency.score(play(scenario, setup, random.new(seed)).outcomes) }
   })
+
+  trials.sort_by(trial => rank(trial))
+  best_fast = trials.first_where(trial => trial.setup.protocol is :fast(_, _))
+    else panic("the scenario's own office allows the usual quorums")
+  best_leader = trials.first_where(trial => trial.setup.protocol is :leader)
+    else panic("the scenario's own office allows a leader")
 
   offices = List.filled_by(scenario.offices.size, office => office)
   Plan {
     proposals: scenario.proposals.size,
-    trials: trials.sorted_by(trial => rank(trial)),
+    trials,
     left_out: offices.filter(office => setups.is_left_out(scenario, office)),
+    best_fast,
+    best_leader,
   }
 }
 

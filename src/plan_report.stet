@@ -1,0 +1,49 @@
+// Lays out a plan.
+import ./latency { Score }
+import ./latency_report { quicker, section }
+import ./plan { Plan, Refusal, Trial }
+import ./scenario { Scenario }
+import ./wording { time }
+
+pub fn write(scenario: Scenario, planned: Plan) -> Text {
+  var rows: List<List<Text>> = [["Setup", "Gave up", "Mean", "p95"]]
+  for trial in planned.trials { rows.push(row(scenario, trial)) }
+
+  proposals = planned.proposals.with_noun("proposal", "proposals")
+  var text = section("Setups for {proposals}, best first", rows)
+  for office in planned.left_out {
+    text += "  Left out: {scenario.offices[office]}, where the timeout is too short.\n"
+  }
+
+  text + "  {verdict(planned.best_fast.score, planned.best_leader.score)}.\n"
+}
+
+pub fn explain(refusal: Refusal) -> Text {
+  match refusal {
+    :no_traffic => "a plan needs traffic: add a rate or a proposal"
+    :cannot_survive(most) => {
+      "no setup can survive more than {most.with_noun("voter", "voters")} being down"
+    }
+  }
+}
+
+fn row(scenario: Scenario, trial: Trial) -> List<Text> {
+  office = scenario.offices[trial.setup.office]
+  name: Text = match trial.setup.protocol {
+    :leader => "leader in {office}"
+    :fast(quorums, mode) => {
+      "fast in {office}, quorums {quorums.fast} and {quorums.classic}, {mode.name} recovery"
+    }
+  }
+
+  var cells: List<Text> = [name, "{trial.score.gave_up}"]
+  if trial.score.latency is some(won) { cells += [time(won.mean), time(won.p95)] }
+  cells
+}
+
+fn verdict(fast: Score, leader: Score) -> Text {
+  if fast.gave_up < leader.gave_up { return "Fewer given up: fast" }
+  if leader.gave_up < fast.gave_up { return "Fewer given up: leader" }
+  (some(a), some(b)) = (fast.latency, leader.latency) else return "No proposal won"
+  "Quicker: {quicker(a.mean, b.mean)}"
+}

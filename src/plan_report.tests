@@ -1,0 +1,158 @@
+// These tests run the real main with --plan, on a simulated machine.
+import server/scenarios { CommandResult, run_command }
+import ./main
+import ./worlds { collision, three_cities, two_coasts }
+
+const offices: Str = embed "../scenarios/offices.txt"
+
+fn with_tool(scene: fn()) { scenarios.run(main.main, autostart: false, scene) }
+
+test "a plan isn't narrowed by the scenario's quorums or the report's options" with scenarios {
+  input = offices + "quorums fast 5 classic 5"
+  with_tool(() => {
+    expect run_command("--plan --seed 7 --recovery coordinated --brief", input: input).stdout == """
+      Setups for 6 proposals, best first:
+        Setup                                                    Gave up     Mean      p95
+        leader in virginia                                             0  148.0ms  195.2ms
+        leader in dublin                                               0  165.0ms  214.6ms
+        leader in oregon                                               0  165.9ms  229.3ms
+        leader in mumbai                                               0  183.6ms  227.2ms
+        leader in tokyo                                                0  187.3ms  228.3ms
+        fast in dublin, quorums 4 and 3, coordinated recovery          0  284.8ms  464.0ms
+        fast in oregon, quorums 4 and 3, coordinated recovery          0  287.5ms  516.7ms
+        fast in virginia, quorums 4 and 3, coordinated recovery        0  288.8ms  522.6ms
+        fast in tokyo, quorums 4 and 3, coordinated recovery           0  303.0ms  496.1ms
+        fast in dublin, quorums 5 and 3, coordinated recovery          0  328.7ms  608.0ms
+        fast in virginia, quorums 5 and 3, coordinated recovery        0  328.7ms  620.8ms
+        fast in mumbai, quorums 4 and 3, coordinated recovery          0  336.1ms  543.6ms
+        fast in virginia, quorums 4 and 3, classic recovery            0  348.1ms  588.6ms
+        fast in oregon, quorums 5 and 3, coordinated recovery          0  361.7ms  703.6ms
+        fast in tokyo, quorums 5 and 3, coordinated recovery           0  362.2ms  688.0ms
+        fast in oregon, quorums 4 and 3, classic recovery              0  376.4ms  635.1ms
+        fast in virginia, quorums 5 and 3, classic recovery            0  380.8ms  703.3ms
+        fast in dublin, quorums 4 and 3, classic recovery              0  387.0ms  584.4ms
+        fast in tokyo, quorums 4 and 3, classic recovery               0  407.9ms  628.7ms
+        fast in oregon, quorums 5 and 3, classic recovery              0  429.1ms  804.5ms
+        fast in mumbai, quorums 4 and 3, classic recovery              0  441.3ms  675.7ms
+        fast in mumbai, quorums 5 and 3, coordinated recovery          0  469.3ms  921.6ms
+        fast in dublin, quorums 5 and 3, classic recovery              0  473.1ms  851.9ms
+        fast in tokyo, quorums 5 and 3, classic recovery               0  511.4ms  943.4ms
+        fast in mumbai, quorums 5 and 3, classic recovery              0  513.5ms  929.5ms
+        Quicker: leader by 136.8ms.
+
+      """
+  })
+}
+
+test "what was given up counts first, and an office can be left out" with scenarios {
+  input = three_cities + """
+    coordinator paris
+    delay paris outpost 6000ms
+    delay boston outpost 6000ms
+    delay delhi outpost 6000ms
+    timeout 110ms
+    patience 1000ms
+    down v2 from 900ms until 4000ms
+    down coordinator from 4500ms
+    propose 0ms ann p1
+    propose 1000ms ann p2
+    propose 1005ms bob p3
+    propose 5000ms bob p4
+    """
+  with_tool(() => {
+    expect run_command("--plan --survive 0", input: input).stdout == """
+      Setups for 4 proposals, best first:
+        Setup                                                  Gave up     Mean      p95
+        fast in boston, quorums 3 and 2, coordinated recovery        0  156.3ms  305.0ms
+        fast in paris, quorums 3 and 2, coordinated recovery         0  158.8ms  270.0ms
+        fast in delhi, quorums 3 and 2, coordinated recovery         0  213.8ms  430.0ms
+        fast in boston, quorums 3 and 2, classic recovery            0  216.3ms  465.0ms
+        fast in paris, quorums 3 and 2, classic recovery             0  218.8ms  430.0ms
+        fast in delhi, quorums 3 and 2, classic recovery             0  318.8ms  710.0ms
+        leader in paris                                              1   80.0ms   80.0ms
+        leader in boston                                             1   80.0ms   80.0ms
+        leader in delhi                                              1  140.0ms  160.0ms
+        fast in paris, quorums 2 and 3, classic recovery             2   80.0ms   80.0ms
+        fast in paris, quorums 2 and 3, coordinated recovery         2   80.0ms   80.0ms
+        fast in boston, quorums 2 and 3, classic recovery            2   80.0ms   80.0ms
+        fast in boston, quorums 2 and 3, coordinated recovery        2   80.0ms   80.0ms
+        fast in delhi, quorums 2 and 3, classic recovery             2   80.0ms   80.0ms
+        fast in delhi, quorums 2 and 3, coordinated recovery         2   80.0ms   80.0ms
+        Left out: outpost, where the timeout is too short.
+        Fewer given up: fast.
+
+      """
+  })
+}
+
+test "a setup that won nothing has no times, and offices are left out in the order named"
+    with scenarios {
+  input = """
+    delay venus mars 1s
+    voter v home
+    client c home
+    coordinator home
+    delay home mars 1s
+    delay home venus 1s
+    timeout 1ms
+    loss 100%
+    propose 0ms c x
+    """
+  with_tool(() => {
+    expect run_command("--plan", input: input).stdout == """
+      Setups for 1 proposal, best first:
+        Setup                                                Gave up  Mean  p95
+        leader in home                                             1
+        fast in home, quorums 1 and 1, classic recovery            1
+        fast in home, quorums 1 and 1, coordinated recovery        1
+        Left out: venus, where the timeout is too short.
+        Left out: mars, where the timeout is too short.
+        No proposal won.
+
+      """
+  })
+}
+
+// A fast quorum needs the voter that's down, and clients give up before they call for recovery.
+test "a leader can give up fewer" with scenarios {
+  input = three_cities + "coordinator paris\ndown v2 from 0s\npatience 1ms\n" + collision
+  with_tool(() => {
+    expect run_command("--plan", input: input).stdout.ends_with("  Fewer given up: leader.\n")
+  })
+}
+
+// From the delays, these take 120, 122, 148 and 186ms the fast way. Through the best leader, in
+// Virginia, they take 129, 129, 158 and 188ms.
+test "a fast setup can be quicker than every leader" with scenarios {
+  input = offices.replace("propose", "#").replace("jitter", "#")
+    + "propose 0s omar a\npropose 1s dara b\npropose 2s taro c\npropose 3s mira d"
+  with_tool(() => {
+    expect run_command("--plan", input: input).stdout.ends_with("  Quicker: fast by 7.0ms.\n")
+  })
+}
+
+test "by default, a plan survives as many voters down as a majority does" with scenarios {
+  with_tool(() => {
+    usual = run_command("--plan", input: offices)
+    expect run_command("--plan --survive 2", input: offices) == usual
+    expect not usual.stdout.contains("quorums 3 and 5")
+    expect run_command("--plan --survive 0", input: offices).stdout.count("quorums 3 and 5") == 10
+  })
+}
+
+test "a plan that can't be made is refused" with scenarios {
+  (options, lines, exit_code, message) = each(
+    ("--plan", "", 1, "a plan needs traffic: add a rate or a proposal"),
+    ("--plan --survive 2", "rate ann 1", 1, "no setup can survive more than 1 voter being down"),
+    ("--plan --survive 9223372036854775807", collision, 1, "more than 1 voter"),
+    ("--plan", "rate ann 100000\nrate bob 0.0005", 1, "line 11"),
+    ("--plan", "quorums fast 2 classic 2\nrate ann 1", 1, "are refused for 3 voters"),
+    ("--plan", "timeout 1.399ms\nrate ann 1", 1, "the timeout is too short"),
+    ("--plan --survive -1", collision, 2, "--survive: can't be negative"),
+    ("--survive 0", collision, 2, "--survive needs --plan"),
+  )
+  with_tool(() => {
+    result = run_command(options, input: "{three_cities}coordinator delhi\n{lines}")
+    expect result.exit_code == exit_code and result.stdout == "" and result.stderr.contains(message)
+  })
+}
