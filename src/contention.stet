@@ -5,7 +5,7 @@ import ./fast_run
 import ./latency { Comparison }
 import ./leader_run
 import ./outcome { Outcome }
-import ./scenario { Proposal, Scenario }
+import ./scenario { PerSecond, Proposal, Scenario }
 import ./slot { ClientId }
 
 // The limit keeps the longest schedule within a Duration's range.
@@ -13,7 +13,7 @@ pub type SampleSize = Int where 1 <= it <= 100_000
 
 // One seed gives an independent stream of random numbers to each of these.
 const schedule_stream = 0
-const network_stream = 1
+pub const network_stream = 1
 
 pub data Level {
   mean_gap: Duration,  // between one proposal and the next
@@ -69,6 +69,18 @@ fn mean_gaps(round_trip: Duration) -> List<Duration> {
   }
 
   gaps.filter(gap => scale / 5 <= gap <= scale * 100).reversed()
+}
+
+// At high rates, gaps in whole microseconds would skew the pace. So this draws a schedule at the
+// lowest rate, one proposal in 1,000s, and speeds it up.
+pub fn at_rate(
+  scenario: Scenario,
+  rate: PerSecond,
+  count: SampleSize,
+  seed: Int,
+) -> List<Proposal> {
+  slowest = random_schedule(scenario, 1000s, count, seed)
+  slowest.map(proposal => Proposal { ..proposal, at: proposal.at / rate.units })
 }
 
 // Proposals come independently of each other. They come from the clients in proportion to their

@@ -65,6 +65,16 @@ test "the order of the rates doesn't matter" {
   expect random_schedule(one_way, 10ms, 50, 1) == random_schedule(other_way, 10ms, 50, 1)
 }
 
+test "a schedule keeps its rate, however low or high" {
+  (thousandths, mean_gap_ns) =
+    each((1, 1_000_000_000_000), (2500, 400_000_000), (8_000_000_000, 125))
+  scenario = scenario_file.parse(two_coasts + "rate bob 1")
+  proposals = at_rate(scenario, PerSecond.units(thousandths), 10_001, 1)
+  measured_ns = proposals[10_000].at.micros() / 10
+  expect 97 * mean_gap_ns < 100 * measured_ns < 103 * mean_gap_ns
+  expect proposals.all(proposal => proposal.client == 1)
+}
+
 // It's the short gaps that collide. Of independent arrivals, 9.5% come within a tenth of the mean
 // gap, and 63.2% within all of it.
 test "a random schedule bunches as independent arrivals do" {

@@ -17,7 +17,7 @@ data Options {
   file: cli.File?,
   recovery: RecoveryMode = :classic,  // coordinated reuses the fast votes as promises
   seed: Int = 1,                      // picks the jitter, the losses and the random schedules
-  samples: SampleSize = 1000,         // proposals at each level of contention
+  samples: SampleSize = 1000,         // proposals in each random schedule
   brief: Bool,                        // leave out each slot's votes
   plan: Bool,                         // rank every setup, in place of the report
   survive: VoterCount?,               // voters down that each planned setup has to survive
@@ -39,7 +39,7 @@ fn main() -> u8 {
   }
 
   output = if options.plan {
-    planned = plan.make(scenario, options.survive, options.seed) catch refusal {
+    planned = plan.make(scenario, options.survive, options.samples, options.seed) catch refusal {
       return stop(1, plan_report.explain(refusal))
     }
 

@@ -1,5 +1,6 @@
 // Plays the same traffic in every allowed setup, and ranks them.
 import random
+import ./contention { SampleSize }
 import ./fast_run
 import ./latency { Score }
 import ./leader_run
@@ -22,14 +23,14 @@ pub data Plan {
 pub type Refusal = no_traffic | cannot_survive(most: Size)
 
 // `survive` is how many voters may be down. By default, it's the most that a majority survives.
-pub fn make(scenario: Scenario, survive: Int?, seed: Int) -> Plan {
+pub fn make(scenario: Scenario, survive: Int?, samples: SampleSize, seed: Int) -> Plan {
   most = Quorums.usual(scenario.voters.size).survives()
   down = survive else most
   if down > most { fail Refusal.cannot_survive(most) }
-  if scenario.proposals.is_empty() { fail Refusal.no_traffic }
 
+  (busy, rng) = with_traffic(scenario, samples, seed)
   var trials = setups.allowed(scenario, down).map(setup => {
-    Trial { setup, score: latency.score(play(scenario, setup, random.new(seed)).outcomes) }
+    Trial { setup, score: latency.score(play(busy, setup, rng).outcomes) }
   })
 
   trials.sort_by(trial => rank(trial))
@@ -40,12 +41,24 @@ pub fn make(scenario: Scenario, survive: Int?, seed: Int) -> Plan {
 
   offices = List.filled_by(scenario.offices.size, office => office)
   Plan {
-    proposals: scenario.proposals.size,
+    proposals: busy.proposals.size,
     trials,
     left_out: offices.filter(office => setups.is_left_out(scenario, office)),
     best_fast,
     best_leader,
   }
+}
+
+// Returns the scenario with the plan's traffic as its schedule, and what picks the jitter and
+// losses. Either is seeded as it would be in the report.
+fn with_traffic(scenario: Scenario, samples: SampleSize, seed: Int) -> (Scenario, random.Rng) {
+  if scenario.total_rate() is some(rate) {
+    proposals = contention.at_rate(scenario, rate, samples, seed)
+    return (Scenario { ..scenario, proposals }, random.stream(seed, contention.network_stream))
+  }
+
+  if scenario.proposals.is_empty() { fail Refusal.no_traffic }
+  (scenario, random.new(seed))
 }
 
 fn play(scenario: Scenario, setup: Setup, take rng: random.Rng) -> Run {

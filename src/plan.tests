@@ -4,8 +4,8 @@ import ./scenario_file
 import ./setups { Protocol }
 import ./worlds { collision, two_coasts }
 
-expect make(scenario_file.parse(two_coasts), none, 1) fails :no_traffic
-expect make(scenario_file.parse(two_coasts + collision), 2, 1) fails :cannot_survive(1)
+expect make(scenario_file.parse(two_coasts), none, 1, 1) fails :no_traffic
+expect make(scenario_file.parse(two_coasts + collision), 2, 1, 1) fails :cannot_survive(1)
 
 fn fast(size: Size, mode: RecoveryMode) -> Protocol { :fast(Quorums.new(5, size, 3), mode) }
 
@@ -90,7 +90,7 @@ test "a plan has just the setups that could be tried by hand, and each fares the
   scenario =
     scenario_file.parse("{text}coordinator o{rng.below(3)}\nquorums fast {voters} classic {voters}")
 
-  planned = make(scenario, down, seed)
+  planned = make(scenario, down, 1, seed)
   expected = by_hand(text, voters, down, seed)
   expect planned.trials.size == expected.size
   for (setup, run) in expected {
@@ -100,4 +100,15 @@ test "a plan has just the setups that could be tried by hand, and each fares the
 
   expect planned.left_out
     == [0, 1, 2, 3].filter(office => expected.all(((setup, _)) => setup.office != office))
+}
+
+test "with rates, every setup plays the same random proposals, through the faults" (seed: u32) {
+  var rng = random.new(seed)
+  text = unplaced(3, edit rng) + "coordinator o0\nrate c0 2.5\nrate c2 7.5"
+  scenario = scenario_file.parse(text)
+  busy = Scenario { ..scenario, proposals: contention.at_rate(scenario, 10, 3, seed) }
+  for trial in make(scenario, none, 3, seed).trials {
+    run = play(busy, trial.setup, random.stream(seed, contention.network_stream))
+    expect trial.score == latency.score(run.outcomes)
+  }
 }

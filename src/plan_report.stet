@@ -9,8 +9,12 @@ pub fn write(scenario: Scenario, planned: Plan) -> Text {
   var rows: List<List<Text>> = [["Setup", "Gave up", "Mean", "p95"]]
   for trial in planned.trials { rows.push(row(scenario, trial)) }
 
-  proposals = planned.proposals.with_noun("proposal", "proposals")
-  var text = section("Setups for {proposals}, best first", rows)
+  var traffic = planned.proposals.with_noun("proposal", "proposals")
+  if scenario.total_rate() is some(rate) {
+    traffic += " at {rate.text().without_trailing_zeros()} per second"
+  }
+
+  var text = section("Setups for {traffic}, best first", rows)
   for office in planned.left_out {
     text += "  Left out: {scenario.offices[office]}, where the timeout is too short.\n"
   }

@@ -156,3 +156,74 @@ test "a plan that can't be made is refused" with scenarios {
     expect result.exit_code == exit_code and result.stdout == "" and result.stderr.contains(message)
   })
 }
+
+test "rates take the place of the schedule, and an office with no node is tried" with scenarios {
+  input = three_cities + """
+    coordinator delhi
+    delay paris azores 25ms
+    delay boston azores 20ms
+    delay delhi azores 45ms
+    rate bob 2.5
+    propose 0ms ann p1
+    """
+  expected = """
+    Setups for 50 proposals at 2.5 per second, best first:
+      Setup                                                  Gave up     Mean      p95
+      leader in paris                                              0   80.0ms   80.0ms
+      leader in boston                                             0   80.0ms   80.0ms
+      leader in azores                                             0   85.0ms   85.0ms
+      fast in azores, quorums 3 and 2, classic recovery            0  135.0ms  135.0ms
+      fast in azores, quorums 3 and 2, coordinated recovery        0  135.0ms  135.0ms
+      leader in delhi                                              0  140.0ms  140.0ms
+      fast in paris, quorums 3 and 2, classic recovery             0  140.0ms  140.0ms
+      fast in paris, quorums 3 and 2, coordinated recovery         0  140.0ms  140.0ms
+      fast in boston, quorums 3 and 2, classic recovery            0  140.0ms  140.0ms
+      fast in boston, quorums 3 and 2, coordinated recovery        0  140.0ms  140.0ms
+      fast in delhi, quorums 3 and 2, classic recovery             0  140.0ms  140.0ms
+      fast in delhi, quorums 3 and 2, coordinated recovery         0  140.0ms  140.0ms
+      Quicker: leader by 55.0ms.
+
+    """
+  with_tool(() => {
+    expect run_command("--plan --samples 50", input: input).stdout == expected
+  })
+}
+
+test "traffic at the scenario's rates meets its outages" with scenarios {
+  input = three_cities + "coordinator paris\ndown v2 from 0ms\nrate bob 40"
+  expected = """
+    Setups for 20 proposals at 40 per second, best first:
+      Setup                                                  Gave up     Mean      p95
+      leader in paris                                              0   80.0ms   80.0ms
+      leader in boston                                             0   80.0ms   80.0ms
+      fast in paris, quorums 2 and 3, classic recovery             0   80.0ms   80.0ms
+      fast in paris, quorums 2 and 3, coordinated recovery         0   80.0ms   80.0ms
+      fast in boston, quorums 2 and 3, classic recovery            0   80.0ms   80.0ms
+      fast in boston, quorums 2 and 3, coordinated recovery        0   80.0ms   80.0ms
+      fast in delhi, quorums 2 and 3, classic recovery             0   80.0ms   80.0ms
+      fast in delhi, quorums 2 and 3, coordinated recovery         0   80.0ms   80.0ms
+      leader in delhi                                              0  160.0ms  160.0ms
+      fast in paris, quorums 3 and 2, coordinated recovery         0  221.0ms  221.0ms
+      fast in boston, quorums 3 and 2, coordinated recovery        0  221.0ms  221.0ms
+      fast in paris, quorums 3 and 2, classic recovery             0  301.0ms  301.0ms
+      fast in boston, quorums 3 and 2, classic recovery            0  301.0ms  301.0ms
+      fast in delhi, quorums 3 and 2, coordinated recovery         0  301.0ms  301.0ms
+      fast in delhi, quorums 3 and 2, classic recovery             0  441.0ms  441.0ms
+      Quicker: neither.
+
+    """
+  with_tool(() => {
+    expect run_command("--plan --survive 0 --samples 20", input: input).stdout == expected
+  })
+}
+
+test "the title has the sum of the rates" with scenarios {
+  (ann, bob, sum) =
+    each(("0.1", "0.2", "0.3"), ("0.001", "9.999", "10"), ("100000", "100000", "200000"))
+  with_tool(() => {
+    expect run_command(
+      "--plan --samples 2",
+      input: two_coasts + "rate ann {ann}\nrate bob {bob}",
+    ).stdout.starts_with("Setups for 2 proposals at {sum} per second, best first:\n")
+  })
+}

@@ -54,6 +54,10 @@ pub fn Scenario.with_coordinator_in(self, office: OfficeId) -> Scenario {
   moved
 }
 
+pub fn Scenario.total_rate(self) -> PerSecond? {
+  if @rates.is_empty() { none } else { PerSecond.units(@rates.values().sum(rate => rate.units)) }
+}
+
 pub fn Scenario.delay(self, from: Node, to: Node) -> Duration {
   @delays[@office_of(from)][@office_of(to)]
 }
