@@ -33,9 +33,11 @@ pub fn alone(scenario: Scenario, client: ClientId, mode: RecoveryMode) -> (Outco
 }
 
 // Every level has the same clients in the same order, so only the pace differs between them.
+// `led` is the scenario for the leader's runs, which may have the leader in another office.
 pub fn sweep(
   scenario: Scenario,
   mode: RecoveryMode,
+  led: Scenario,
   samples: SampleSize,
   seed: Int,
 ) -> List<Level> {
@@ -43,7 +45,7 @@ pub fn sweep(
     proposals = random_schedule(scenario, mean_gap, samples, seed)
     busy = with_schedule(scenario, proposals)
     fast = fast_run.run(busy, mode, random.stream(seed, network_stream))
-    leader = leader_run.run(busy, random.stream(seed, network_stream))
+    leader = leader_run.run(with_schedule(led, proposals), random.stream(seed, network_stream))
     Level {
       mean_gap,
       slots: fast.slots.size,

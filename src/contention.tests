@@ -7,8 +7,16 @@ expect mean_gaps(80ms) == [5s, 2s, 1s, 500ms, 200ms, 100ms, 50ms, 20ms]
 expect mean_gaps(0ms) == [100ms, 50ms, 20ms, 10ms, 5ms, 2ms, 1ms, 500us, 200us]
 
 test "the rates go by a round trip that includes the jitter" {
-  levels = sweep(scenario_file.parse(two_coasts + "jitter 460ms"), :classic, 1, 1)
+  scenario = scenario_file.parse(two_coasts + "jitter 460ms")
+  levels = sweep(scenario, :classic, scenario, 1, 1)
   expect levels.first()?.mean_gap == 100s and levels.last()?.mean_gap == 200ms
+}
+
+test "the rates don't go by a leader that's somewhere else" {
+  scenario = scenario_file.parse("voter v a\nclient c a\ncoordinator a\ndelay a b 1s")
+  levels = sweep(scenario, :classic, scenario.with_coordinator_in(1), 1, 1)
+  expect levels.map(level => level.mean_gap) == mean_gaps(0ms)
+  expect levels.all(level => level.latency?.fast.mean == 0ms and level.latency?.leader.mean == 2s)
 }
 
 test "a lone proposal meets no faults" {
@@ -85,7 +93,8 @@ test "a random schedule bunches as independent arrivals do" {
 }
 
 test "contention slows the fast path, and not the leader" {
-  levels = sweep(scenario_file.parse(two_coasts), :classic, 200, 1)
+  scenario = scenario_file.parse(two_coasts)
+  levels = sweep(scenario, :classic, scenario, 200, 1)
   for level in levels {
     expect level.slots == 200 and level.latency?.leader == Summary { mean: 80ms, p95: 80ms }
   }
@@ -109,7 +118,8 @@ const triangle = """
   """
 
 fn comparisons(text: Str) -> List<Comparison> {
-  levels = sweep(scenario_file.parse(text), :classic, 1000, 1)
+  scenario = scenario_file.parse(text)
+  levels = sweep(scenario, :classic, scenario, 1000, 1)
   expect not levels.is_empty()
   levels.map(level => level.latency else panic("some proposals win both ways"))
 }
@@ -134,7 +144,7 @@ test "each rate shows what its schedule would give as the scenario's own" (
 ) {
   scenario = worlds.stormy(seed)
   rng = random.stream(seed, network_stream)
-  for level in sweep(scenario, mode, 4, seed) {
+  for level in sweep(scenario, mode, scenario, 4, seed) {
     proposals = random_schedule(scenario, level.mean_gap, 4, seed)
     own = Scenario { ..scenario, proposals, outages: [] }
     fast = fast_run.run(own, mode, rng)

@@ -1,6 +1,6 @@
 // Plays the same traffic in every allowed setup, and ranks them.
 import random
-import ./contention { SampleSize }
+import ./contention { Level, SampleSize }
 import ./fast_run
 import ./latency { Score }
 import ./leader_run
@@ -18,6 +18,7 @@ pub data Plan {
   left_out: List<OfficeId>,
   best_fast: Trial,
   best_leader: Trial,
+  growth: List<Level>?,  // the best two at rising rates, if the scenario has rates
 }
 
 pub type Refusal = no_traffic | cannot_survive(most: Size)
@@ -39,6 +40,12 @@ pub fn make(scenario: Scenario, survive: Int?, samples: SampleSize, seed: Int) -
   best_leader = trials.first_where(trial => trial.setup.protocol is :leader)
     else panic("the scenario's own office allows a leader")
 
+  var growth: List<Level>? = none
+  if not scenario.rates.is_empty() and best_fast.setup.protocol is :fast(_, mode) {
+    (fast, led) = (best_fast.setup.apply_to(scenario), best_leader.setup.apply_to(scenario))
+    growth = contention.sweep(fast, mode, led, samples, seed)
+  }
+
   offices = List.filled_by(scenario.offices.size, office => office)
   Plan {
     proposals: busy.proposals.size,
@@ -46,6 +53,7 @@ pub fn make(scenario: Scenario, survive: Int?, samples: SampleSize, seed: Int) -
     left_out: offices.filter(office => setups.is_left_out(scenario, office)),
     best_fast,
     best_leader,
+    growth,
   }
 }
 

@@ -112,3 +112,17 @@ test "with rates, every setup plays the same random proposals, through the fault
     expect trial.score == latency.score(run.outcomes)
   }
 }
+
+test "the rising rates get the best two setups, each as its own file would give it" (seed: u32) {
+  var rng = random.new(seed)
+  text = unplaced(3, edit rng) + "rate c0 20\nrate c2 30\n"
+  planned = make(scenario_file.parse("{text}coordinator o0"), 0, 3, seed)
+  (fast, leader) = (planned.best_fast.setup, planned.best_leader.setup)
+  :fast(quorums, mode) = fast.protocol else panic("the best fast setup is a fast one")
+
+  own = scenario_file.parse(
+    "{text}coordinator o{fast.office}\nquorums fast {quorums.fast} classic {quorums.classic}"
+  )
+  led = scenario_file.parse("{text}coordinator o{leader.office}")
+  expect planned.growth == contention.sweep(own, mode, led, 3, seed)
+}

@@ -1,6 +1,6 @@
 // Lays out a plan.
 import ./latency { Score }
-import ./latency_report { quicker, section }
+import ./latency_report { quicker, rising_contention, section }
 import ./plan { Plan, Refusal, Trial }
 import ./scenario { Scenario }
 import ./wording { time }
@@ -19,7 +19,9 @@ pub fn write(scenario: Scenario, planned: Plan) -> Text {
     text += "  Left out: {scenario.offices[office]}, where the timeout is too short.\n"
   }
 
-  text + "  {verdict(planned.best_fast.score, planned.best_leader.score)}.\n"
+  text += "  {verdict(planned.best_fast.score, planned.best_leader.score)}.\n"
+  if planned.growth is some(levels) { text += "\n" + rising_contention(levels, planned.proposals) }
+  text
 }
 
 pub fn explain(refusal: Refusal) -> Text {

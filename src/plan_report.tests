@@ -183,6 +183,17 @@ test "rates take the place of the schedule, and an office with no node is tried"
       fast in delhi, quorums 3 and 2, coordinated recovery         0  140.0ms  140.0ms
       Quicker: leader by 55.0ms.
 
+    Latency as contention grows, with 50 proposals at random times in each row:
+      Per second  Slots split  Slots recovered  Fast mean      p95  Leader mean     p95           Quicker
+      0.1                0.0%             0.0%    135.0ms  135.0ms       80.0ms  80.0ms  leader by 55.0ms
+      0.2                0.0%             0.0%    135.0ms  135.0ms       80.0ms  80.0ms  leader by 55.0ms
+      0.5                0.0%             0.0%    135.0ms  135.0ms       80.0ms  80.0ms  leader by 55.0ms
+      1                  0.0%             0.0%    135.0ms  135.0ms       80.0ms  80.0ms  leader by 55.0ms
+      2                  0.0%             0.0%    135.0ms  135.0ms       80.0ms  80.0ms  leader by 55.0ms
+      5                  0.0%             0.0%    135.0ms  135.0ms       80.0ms  80.0ms  leader by 55.0ms
+      10                 0.0%             0.0%    135.0ms  135.0ms       80.0ms  80.0ms  leader by 55.0ms
+      20                 0.0%             0.0%    135.0ms  135.0ms       80.0ms  80.0ms  leader by 55.0ms
+
     """
   with_tool(() => {
     expect run_command("--plan --samples 50", input: input).stdout == expected
@@ -211,6 +222,17 @@ test "traffic at the scenario's rates meets its outages" with scenarios {
       fast in delhi, quorums 3 and 2, classic recovery             0  441.0ms  441.0ms
       Quicker: neither.
 
+    Latency as contention grows, with 20 proposals at random times in each row:
+      Per second  Slots split  Slots recovered  Fast mean     p95  Leader mean     p95  Quicker
+      0.1                0.0%             0.0%     80.0ms  80.0ms       80.0ms  80.0ms  neither
+      0.2                0.0%             0.0%     80.0ms  80.0ms       80.0ms  80.0ms  neither
+      0.5                0.0%             0.0%     80.0ms  80.0ms       80.0ms  80.0ms  neither
+      1                  0.0%             0.0%     80.0ms  80.0ms       80.0ms  80.0ms  neither
+      2                  0.0%             0.0%     80.0ms  80.0ms       80.0ms  80.0ms  neither
+      5                  0.0%             0.0%     80.0ms  80.0ms       80.0ms  80.0ms  neither
+      10                 0.0%             0.0%     80.0ms  80.0ms       80.0ms  80.0ms  neither
+      20                 0.0%             0.0%     80.0ms  80.0ms       80.0ms  80.0ms  neither
+
     """
   with_tool(() => {
     expect run_command("--plan --survive 0 --samples 20", input: input).stdout == expected
@@ -225,5 +247,32 @@ test "the title has the sum of the rates" with scenarios {
       "--plan --samples 2",
       input: two_coasts + "rate ann {ann}\nrate bob {bob}",
     ).stdout.starts_with("Setups for 2 proposals at {sum} per second, best first:\n")
+  })
+}
+
+// The columns from `from` up to `to`, in each row of the last table.
+fn rising_columns(output: Str, from: Int, to: Int) -> List<Text> {
+  table = output.split_text("\n\n").last() else panic("a split has at least one part")
+  table.lines()[2..].map(line => line.words().list()[from..to].join(" "))
+}
+
+// The best two are in different offices, and neither is in the scenario's own.
+test "the rising rates are those of the reports for the best fast setup and the best leader"
+    with scenarios {
+  input = offices + "loss 2%\nrate taro 3\nrate mira 1\nrate omar 2\n"
+  options = "--samples 30 --seed 4"
+  with_tool(() => {
+    planned = run_command("--plan --survive 0 {options}", input: input).stdout
+    expect planned.lines()[2].starts_with("  fast in oregon, quorums 3 and 5, classic recovery")
+    expect planned.lines()[12].starts_with("  leader in tokyo")
+
+    in_oregon =
+      input.replace("coordinator dublin", "coordinator oregon") + "quorums fast 3 classic 5"
+    fast = run_command(options, input: in_oregon).stdout
+    expect rising_columns(planned, 0, 5) == rising_columns(fast, 0, 5)
+
+    in_tokyo = input.replace("coordinator dublin", "coordinator tokyo")
+    led = run_command(options, input: in_tokyo).stdout
+    expect rising_columns(planned, 5, 7) == rising_columns(led, 5, 7)
   })
 }

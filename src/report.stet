@@ -26,7 +26,7 @@ pub fn write(scenario: Scenario, settings: Settings) -> Text {
   alone =
     List.filled_by(scenario.clients.size, id => contention.alone(scenario, id, settings.recovery))
   sections.push(latency_report.no_contention(scenario, alone))
-  levels = contention.sweep(scenario, settings.recovery, settings.samples, settings.seed)
+  levels = contention.sweep(scenario, settings.recovery, scenario, settings.samples, settings.seed)
   sections.push(latency_report.rising_contention(levels, settings.samples))
   sections.join("\n")
 }
