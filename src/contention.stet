@@ -81,6 +81,11 @@ pub fn at_rate(
   count: SampleSize,
   seed: Int,
 ) -> List<Proposal> {
+  claim result.size == count
+  claim every proposal in result {
+    scenario.rates.is_empty() or scenario.rates.has(proposal.client)
+  }
+
   slowest = random_schedule(scenario, 1000s, count, seed)
   slowest.map(proposal => Proposal { ..proposal, at: proposal.at / rate.units })
 }

@@ -2,7 +2,7 @@
 import random
 import ./contention { Level, SampleSize }
 import ./fast_run
-import ./latency { Score }
+import ./latency { Score, Summary }
 import ./leader_run
 import ./outcome { Run }
 import ./quorums { Quorums }
@@ -23,8 +23,67 @@ pub data Plan {
 
 pub type Refusal = no_traffic | cannot_survive(most: Size)
 
+spec fn tenths_of_ms(span: Duration) -> Int { (span.micros() + 50) / 100 }
+
+// The order of a plan, one question at a time.
+spec fn Trial.beats(self, other: Trial) -> Bool {
+  if @score.gave_up != other.score.gave_up { return @score.gave_up < other.score.gave_up }
+
+  nothing = Summary { mean: 0ms, p95: 0ms }
+  (a, b) = (@score.latency else nothing, other.score.latency else nothing)
+  if tenths_of_ms(a.mean) != tenths_of_ms(b.mean) { return a.mean < b.mean }
+  if tenths_of_ms(a.p95) != tenths_of_ms(b.p95) { return a.p95 < b.p95 }
+
+  match (@setup.protocol, other.setup.protocol) {
+    (:leader, :fast(_, _)) => true
+    (:fast(_, _), :leader) => false
+    _ if @setup.office != other.setup.office => @setup.office < other.setup.office
+    (:fast(ours, _), :fast(theirs, _)) if ours.fast != theirs.fast => ours.fast < theirs.fast
+    (:fast(_, :classic), :fast(_, :coordinated)) => true
+    else => false
+  }
+}
+
 // `survive` is how many voters may be down. By default, it's the most that a majority survives.
 pub fn make(scenario: Scenario, survive: Int?, samples: SampleSize, seed: Int) -> Plan {
+  claim if succeeds {
+    down = survive else (scenario.voters.size - 1) / 2
+    every setup: Setup {
+      result.trials.count(trial => trial.setup == setup)
+        == Int(setups.is_allowed(scenario, down, setup))
+    }
+  }
+
+  claim if succeeds { result.trials.sorted((a, b) => a.beats(b)) }
+  claim if succeeds {
+    result.trials.has(result.best_fast)
+      and result.best_fast.setup.protocol is :fast(_, _)
+      and result.trials.has(result.best_leader)
+      and result.best_leader.setup.protocol is :leader
+      and every trial in result.trials {
+        not trial.beats(
+          if trial.setup.protocol is :leader { result.best_leader } else { result.best_fast }
+        )
+      }
+  }
+
+  // Nobody is offered a setup that couldn't recover with that many voters down.
+  claim if succeeds and survive is some(down) {
+    every trial in result.trials {
+      needed = if trial.setup.protocol is :fast(quorums, _) {
+        quorums.classic
+      } else {
+        scenario.voters.size / 2 + 1
+      }
+
+      needed + down <= scenario.voters.size
+    }
+  }
+
+  claim fails
+    == ((scenario.rates.is_empty() and scenario.proposals.is_empty())
+      or 2 * (survive else 0) >= scenario.voters.size)
+
   most = Quorums.usual(scenario.voters.size).survives()
   down = survive else most
   if down > most { fail Refusal.cannot_survive(most) }
