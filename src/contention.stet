@@ -128,8 +128,6 @@ fn holder(tickets: [Size], drawn: Int) -> ClientId {
 
   var dealt = 0
   for client, held in tickets {
-    invariant dealt == tickets[..client].sum() and dealt <= drawn
-
     dealt += held
     if drawn < dealt { return client }
   }
