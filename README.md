@@ -46,12 +46,61 @@ contention.
 | Option | Effect |
 |-|-|
 | `--brief` | Leaves out the slots. |
+| `--plan` | Prints a [plan](#plans) in place of the report. |
 | `--recovery coordinated` | Reuses the fast votes as promises, which can save the first recovery a round trip. |
-| `--samples N` | Proposals at each rate: 1,000 by default, and up to 100,000. |
+| `--samples N` | Proposals in each random schedule: 1,000 by default, and up to 100,000. |
 | `--seed N` | Picks the jitter, the losses and the random schedules. |
+| `--survive N` | With `--plan`, keeps only setups whose classic quorum can be met with N voters down. The default is the most that a majority survives, and more is refused. |
 
-With no file, it reads standard input. It exits with 1 if the scenario is refused, 2 for a wrong
-option or an unreadable file, and 3 if the report can't be written.
+With no file, it reads standard input. It exits with 1 if the scenario or the plan is refused, 2 for a
+wrong option or an unreadable file, and 3 if the report can't be written.
+
+## Plans
+
+The report tries one setup. A plan tries them all on your own traffic, which `rate` lines describe:
+
+    rate omar 0.1
+    rate dara 0.05
+    rate taro 0.25
+    rate mira 0.1
+
+With those, `tmp/main scenarios/traffic.txt --plan` prints:
+
+    Setups for 1,000 proposals at 0.5 per second, best first:
+      Setup                                                    Gave up     Mean      p95
+      fast in virginia, quorums 4 and 3, coordinated recovery        0  154.0ms  192.4ms
+      fast in dublin, quorums 4 and 3, coordinated recovery          0  154.2ms  192.0ms
+      ...
+      leader in virginia                                             0  160.7ms  195.6ms
+      ...
+      fast in mumbai, quorums 5 and 3, classic recovery              0  222.8ms  227.0ms
+      Quicker: fast by 6.7ms.
+
+    Latency as contention grows, with 1,000 proposals at random times in each row:
+      Per second  Slots split  Slots recovered  Fast mean      p95  Leader mean      p95            Quicker
+      ...
+      0.5                0.7%             0.7%    154.0ms  192.4ms      160.7ms  195.6ms      fast by 6.7ms
+      1                  2.4%             2.4%    160.9ms  224.3ms      160.7ms  195.7ms    leader by 0.2ms
+      ...
+
+So skipping the leader pays for this traffic, until it doubles.
+
+- The traffic is `--samples` proposals at random times, at the sum of the rates. With no rates, it's
+  the scenario's schedule, and with neither, the plan is refused. Jitter, loss and outages apply.
+- Every office that the scenario names gets a leader, and a fast setup for each recovery mode and each
+  fast quorum size, with the smallest classic size that's accepted beside it. The scenario has to be
+  acceptable as it stands, but `coordinator`, `quorums`, `--recovery` and `--brief` don't narrow the plan.
+- A default timeout or patience is worked out afresh for each office. An office where your own timeout
+  would be refused is left out, and a line says so.
+- The mean and p95 cover the proposals that a setup won. The best has the fewest given up, then the
+  lowest mean, then the lowest p95, both as printed. Ties go to a leader, then the office named first,
+  then the smaller fast quorum, then classic recovery.
+- One line compares the best fast setup with the best leader, by how many they gave up, or else by their
+  means. With rates, the table of rising rates follows for those two, with no outages.
+
+Each setup is a run of its own. The plan above takes under a second, and about a minute with
+`--samples 100000`. Rates so high that all the proposals are in flight together take ten times as long
+or more at that size.
 
 ## Scenarios
 
@@ -104,8 +153,9 @@ argument.
 - No proposal is decided in two slots.
 - A client only counts a win if a quorum voted for its proposal, in one round of that slot.
 
-These hold of the pace that clients are given: see src/pacing.stet, and `parse` in
-src/scenario_file.stet. That the runs keep to that pace is only tested, and so is finding the longest
+These hold of the pace that clients are given: see src/pacing.stet, `parse` in
+src/scenario_file.stet, and `with_coordinator_in` in src/scenario.stet, which gives each office of a plan
+its timeout and patience. That the runs keep to that pace is only tested, and so is finding the longest
 round trip.
 
 - In any scenario that's accepted, the pace allows at most 3,000 timeouts on one slot, or on one
@@ -123,6 +173,20 @@ src/latency.stet. The proofs stop there, so turning them into text is only teste
 - A slot is split exactly when two or more proposals had fast votes, and none had a fast quorum.
 - Given each proposal's latency, the mean (in whole microseconds) and the p95 (the shortest time that
   covers 95%) are right. They cover just the proposals that won both ways, and the rest are counted.
+
+These hold of a plan before it's turned into text: see src/plan.stet and src/setups.stet, `score` in
+src/latency.stet, and `random_schedule` in src/contention.stet. That each row's figures come from the
+right run is only tested.
+
+- A plan has every allowed setup exactly once, and no other. None has quorums that would be refused, or
+  that survive too few voters down.
+- An office gets no setups only if the scenario gives a timeout, and that's under a hundredth of the
+  longest round trip with the coordinator there.
+- The setups are best first, ties included, and the two that are compared are the best of their kinds.
+- Given how each proposal fared, a row's count of those given up, its mean and its p95 are right.
+- A plan for an accepted scenario is refused exactly when there's no traffic, or `--survive` is half of
+  the voters or more.
+- If there are rates, a random schedule never draws a client without one.
 
 ## What's checked as it runs
 
@@ -147,11 +211,17 @@ Each message is also checked to be going to a kind of node that acts on it.
 - The report's words. On random faulty networks, each slot's votes and winner are read back from the
   text and compared with the messages that were sent. So is each recovery, and every sentence of its
   reasoning is held to the reports above it.
+- Every setup in a plan plays the same proposals with the same seed. On random faulty networks, each
+  proposal's fate is compared with a run of the scenario's text, rewritten to that setup. The plan's
+  table of rising rates is compared in the same way.
+- Random schedules share their proposals in proportion to the rates, and a plan's keeps to their sum.
+- A plan's words, including its lines for the offices that were left out.
 - The same scenario and options give the same report.
 - Reading scenarios, and the network's timing. The timeout that a refusal offers is the shortest that's
   accepted.
 - Schedules with tens of thousands of proposals and outages take seconds, and so does the sample with a
-  year's wait for the coordinator.
+  year's wait for the coordinator. So do plans for 50 offices, 25 voters or 30 busy clients.
+  slow/largest_plan.sh, which is run by hand, plans 100,000 proposals.
 
 ## The code
 
@@ -164,4 +234,5 @@ Each message is also checked to be going to a kind of node that acts on it.
 | network, downtime, cluster, fast_run, leader_run, outcome | The simulation. |
 | placement | The proof that no proposal is decided in two slots. |
 | latency, contention | The measurements. |
-| main, report, slot_report, latency_report, wording | The command and its report. |
+| setups, plan | The setups that a plan tries, and their ranking. |
+| main, report, slot_report, latency_report, plan_report, wording | The command and what it prints. |
