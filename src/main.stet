@@ -21,12 +21,16 @@ data Options {
   brief: Bool,                        // leave out each slot's votes
   plan: Bool,                         // rank every setup, in place of the report
   survive: VoterCount?,               // voters down that each planned setup has to survive
-} where plan or survive is none, "--survive needs --plan"
+}
 
 Options is cli.Cli { file as "FILE", recovery as "--recovery" }
 
 fn main() -> u8 {
   options = cli.read<Options>("fastvotes") catch e { return cli.report(e) }
+  if options.survive is not none and not options.plan {
+    return cli.report(cli.invalid("fastvotes", "--survive needs --plan"))
+  }
+
   input = io.reader_or_stdin(options.file?.path()).read_all() catch e { return stop(2, "{e}") }
   text = input.utf8() else return stop(1, "the scenario isn't UTF-8")
   scenario = scenario_file.parse(text) catch e { return stop(1, e.message) }
