@@ -1,11 +1,15 @@
 # Notes
 
 ## Open questions
-None.
+- Is it enough that an urgent proposal goes first only when any value is safe? The ticket asks for it
+  whenever the reports show a vote for one. But if they leave room for another to have won the fast
+  round, or show a vote in an earlier classic round, that value may already be decided, and picking the
+  urgent one would break rules 1 and 2. There the coordinator keeps that value, with the same reasoning
+  as before, and the urgent proposal tries the next slot. So an emergency stop can still lose slots.
 
 ## Rules that must always hold
 1. Each slot decides at most one value, and no node ever learns another.
-2. Recovery always keeps a value that could have won the fast round.
+2. Recovery always keeps a value that could have won the fast round, even against an urgent proposal.
 3. Quorum sizes are refused unless any two fast quorums and any classic quorum must share a voter.
    A classic quorum must also be a majority, or a restarted coordinator could miss an earlier decision.
 4. A slot only decides a value that a client proposed for it.
@@ -21,6 +25,9 @@ None.
     refused or that survive too few voters down.
 12. Every setup in a plan plays the same proposals with the same seed. On the scenario's schedule, each
     proposal fares just as in the report for the scenario rewritten to that setup.
+13. Urgency only changes a pick where the reports show a vote for an urgent proposal, so it has no effect
+    on a scenario without `urgent` lines, or on a random schedule.
+14. Marking a proposal urgent never changes how any proposal fares through a leader.
 
 ## Other rules
 - A schedule doesn't name slots. A client uses the one after all that it has used or heard of.
@@ -33,9 +40,12 @@ None.
 - Coordinated recovery reuses the votes that were heard when the round opened. If those are too few, it
   waits for promises, and not for more votes.
 - Classic recovery goes by the promises alone, so it may keep a value that the split had ruled out.
-- When any value is safe, recovery picks the one with the most reported votes, and a tie goes to the
-  first voter's. With no votes, it picks the value that prompted the round: that of the client that
-  timed out, or of the vote that showed the split.
+- When any value is safe, recovery picks the one with the most reported votes, among the urgent ones if
+  any has a reported vote. A tie goes to the first voter's. With no votes, it picks the value that
+  prompted the round: that of the client that timed out, or of the vote that showed the split.
+- An urgent proposal with no reported vote gets no preference, even if its client's timeout opened the
+  round.
+- Urgency is part of a proposal, so a coordinator that has crashed still knows an urgent one by its votes.
 - A voter keeps its votes and promises through an outage. The coordinator keeps only each slot's round
   number, and the leader also keeps which slot it gave each proposal.
 - The leader gets its best case: it has its promises in advance, needs only a majority whatever
