@@ -354,3 +354,13 @@ test "a bad rate is refused with its line" with scenarios {
     expect result.exit_code == 1 and result.stdout == "" and result.stderr.contains("line 11")
   })
 }
+
+test "an urgent line with no value is refused" with scenarios {
+  input = "voter v0 o0\nclient c0 o0\ncoordinator o0\nurgent 5ms c0\n"
+  with_tool(() => {
+    expect run_command("", input: input) == CommandResult {
+      exit_code: 1,
+      stderr: "fastvotes: line 4: expected \"urgent TIME CLIENT VALUE\"\n",
+    }
+  })
+}

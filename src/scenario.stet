@@ -15,7 +15,7 @@ pub type PerSecond = Decimal(3)
 pub type Rate = PerSecond where 0.001 <= it <= 100_000
 
 pub data Member { name: Text, office: OfficeId }
-pub data Proposal { at: Duration, client: ClientId, text: Text }
+pub data Proposal { at: Duration, client: ClientId, text: Text, is_urgent: Bool = false }
 pub data Outage { node: Node, from: Duration, until: Duration? }
 
 pub data Scenario {

@@ -65,9 +65,10 @@ fn Draft.add_line(edit self, words: [Str]) {
       set_once(edit @coordinator, id)
     }
     ["delay", from, to, time] => @add_delay(from, to, parse_delay(time))
-    ["propose", time, name, _, ..] => {
+    ["propose" | "urgent", time, name, _, ..] => {
       client = @client(name)
-      @proposals.push(Proposal { at: parse_time(time), client, text: words[3..].join(" ") })
+      (text, is_urgent) = (words[3..].join(" "), words[0] == "urgent")
+      @proposals.push(Proposal { at: parse_time(time), client, text, is_urgent })
     }
     ["rate", name, number] => @add_rate(name, parse_rate(number))
     ["quorums", "fast", fast, "classic", classic] => {
@@ -92,7 +93,7 @@ table form_after(keyword: Str) -> Str? {
   "voter" or "client"                 => "NAME OFFICE"
   "coordinator"                       => "OFFICE"
   "delay"                             => "OFFICE OFFICE TIME"
-  "propose"                           => "TIME CLIENT VALUE"
+  "propose" or "urgent"               => "TIME CLIENT VALUE"
   "rate"                              => "CLIENT NUMBER"
   "quorums"                           => "fast SIZE classic SIZE"
   "jitter" or "timeout" or "patience" => "TIME"

@@ -45,6 +45,22 @@ test "proposals and outages name their nodes" {
   expect scenario.outages[1] == Outage { node: :coordinator, from: 0s, until: 2s }
 }
 
+test "urgent proposals are numbered with the others, in the order of their lines" {
+  lines = "propose 2s ann urgent care\nurgent 3s ann freeze  deploys\npropose 1s ann tea"
+  expect parse(nodes + lines).proposals == [
+    Proposal { at: 2s, client: 0, text: "urgent care", is_urgent: false },
+    Proposal { at: 3s, client: 0, text: "freeze deploys", is_urgent: true },
+    Proposal { at: 1s, client: 0, text: "tea", is_urgent: false },
+  ]
+}
+
+test "a bad urgent line is refused as a bad propose line is" {
+  rest = each("", "5ms ann", "5 ann x", "-1ms ann x", "0ms bob x", "0ms v1 x", "0ms ann \u{1b}")
+  refusal = error_in("{nodes}propose {rest}")
+  expect refusal.starts_with("line 7: ")
+  expect error_in("{nodes}urgent {rest}") == refusal.replace("propose", "urgent")
+}
+
 test "a rate is from 0.001 to 100000, with up to three decimals" {
   (number, thousandths) = each(("0.001", 1), ("2.5", 2500), ("100000", 100_000_000))
   expect parse(nodes + "rate ann {number}").rates.get(0)?.units == thousandths

@@ -13,7 +13,9 @@ pub fn describe(scenario: Scenario, id: SlotId, record: SlotRecord) -> Text {
   for message in slot.sent {
     :propose(value) = message else continue
     proposal = scenario.proposals[value]
-    text += "  {scenario.clients[proposal.client].name} proposes {label(value)}: {proposal.text}\n"
+    client = scenario.clients[proposal.client].name
+    mark = if proposal.is_urgent { " (urgent)" } else { "" }
+    text += "  {client} proposes {label(value)}{mark}: {proposal.text}\n"
   }
 
   steps = record.recovery.group_by(step => step.round)

@@ -78,6 +78,11 @@ test "a proposal is shown with its own client" {
   expect first_slot("propose 0ms bob coffee").contains("bob proposes #1: coffee")
 }
 
+test "an urgent proposal is marked where it's proposed" {
+  expect first_slot("propose 0ms ann tea\nurgent 0ms bob coffee")
+    .contains("  ann proposes #1: tea\n  bob proposes #2 (urgent): coffee\n")
+}
+
 test "the evidence tells each kind of report apart" {
   reports: List<Report> = [
     :silent,
