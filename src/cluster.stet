@@ -57,12 +57,12 @@ pub fn Cluster.schedule(edit self, at: Duration, take event: Own) {
 }
 
 // Puts a value in a slot, which may be a new one, so that its client can send it.
-pub fn Cluster.propose(edit self, slot: SlotId, value: Value) {
+pub fn Cluster.propose(edit self, slot: SlotId, value: Value, is_urgent: Bool = false) {
   claim placement.adds_proposal(old @slots, @slots, slot, value)
 
   while @slots.size <= slot { @slots.push(SlotRecord { state: @blank }) }
 
-  @slots[slot].state.propose(value)
+  @slots[slot].state.propose(value, is_urgent)
 }
 
 pub fn Cluster.send(edit self, slot: SlotId, message: Message, from: Node, to: Node) {

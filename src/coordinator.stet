@@ -19,6 +19,10 @@ pub data Coordinator {
   learner: Learner,
   round: Round = fast_round,
   phase: Phase = :watching,
+
+  // The slot's urgent proposals. This stands in for a mark that every message would carry with its
+  // value, so it only counts for values that were reported, and a crash doesn't clear it.
+  urgent: List<Value> = [],
 }
 
 // Returns the reply, if there is one.
@@ -86,7 +90,7 @@ fn Coordinator.choose_if_ready(edit self, quorums: Quorums) -> Message? {
   :preparing(reports, fallback) = @phase else return none
   if reports.count(report => report != :silent) < quorums.classic { return none }
 
-  choice = recovery.choose(quorums, reports, fallback)
+  choice = recovery.choose(quorums, reports, fallback, @urgent)
   @phase = :accepting(reports, choice)
   :accept(Vote { round: @round, value: choice.value })
 }

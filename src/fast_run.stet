@@ -71,9 +71,10 @@ fn FastRun.propose(edit self, value: Value) {
     every slot: SlotId { client.waiting.get(slot) != value }
   }
 
-  slot = @clients[@scenario.proposals[value].client].pick_slot(value)
+  proposal = @scenario.proposals[value]
+  slot = @clients[proposal.client].pick_slot(value)
   @latest_slots[value] = slot
-  @cluster.propose(slot, value)
+  @cluster.propose(slot, value, proposal.is_urgent)
   @ask_voters(Attempt { value, slot, since: @cluster.now() })
 }
 

@@ -8,6 +8,7 @@ pub type Reason =
   | earlier_recovery(Round)  // the latest classic round that anyone voted in had this value
   | could_have_won           // this value might have had a fast quorum
   | free                     // nothing can have been decided
+  | urgent                   // nothing can have been decided, and urgency changed the pick
 
 // The most votes that a value can have in the fast round: any silent voter may have voted for it.
 pub fn best_case(reports: [Report], value: Value) -> Int {
@@ -65,7 +66,8 @@ pub spec fn is_right(quorums: Quorums, reports: [Report], choice: Choice) -> Boo
 }
 
 // Picks the value for a classic round. `fallback` is only used if no voter reports a vote.
-pub fn choose(quorums: Quorums, reports: [Report], fallback: Value) -> Choice {
+// An `urgent` value only goes first if any value is safe, or the slot could be decided twice.
+pub fn choose(quorums: Quorums, reports: [Report], fallback: Value, urgent: [Value]) -> Choice {
   require reports.size == quorums.voters
   proved require reports.count(report => report != :silent) >= quorums.classic
 
@@ -89,7 +91,10 @@ pub fn choose(quorums: Quorums, reports: [Report], fallback: Value) -> Choice {
     return Choice { value, reason: :could_have_won }
   }
 
-  Choice { value: most_voted(reports) else fallback, reason: :free }
+  cast = votes(reports)
+  usual = most_voted(reports, cast) else fallback
+  value = most_voted(reports, cast.filter(vote => urgent.has(vote.value))) else usual
+  Choice { value, reason: if value == usual { :free } else { :urgent } }
 }
 
 fn latest_vote(reports: [Report]) -> Vote? {
@@ -101,9 +106,9 @@ fn latest_vote(reports: [Report]) -> Vote? {
   votes(reports).max_by(vote => vote.round)
 }
 
-// A tie goes to the value of the first voter in the list.
-fn most_voted(reports: [Report]) -> Value? {
-  votes(reports).min_by(vote => -reports.count(report => report == :voted(vote)))?.value
+// A tie goes to the first candidate, so they come in the order of their voters.
+fn most_voted(reports: [Report], candidates: [Vote]) -> Value? {
+  candidates.min_by(vote => -reports.count(report => report == :voted(vote)))?.value
 }
 
 fn votes(reports: [Report]) -> List<Vote> {

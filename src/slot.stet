@@ -127,12 +127,14 @@ pub fn Slot.new(quorums: Quorums, mode: RecoveryMode, clients: Size) -> Slot {
   }
 }
 
-pub fn Slot.propose(edit self, value: Value) {
+pub fn Slot.propose(edit self, value: Value, is_urgent: Bool = false) {
   claim every other: Value {
     @has_proposal(other) == (other == value or (old self).has_proposal(other))
   }
 
   claim (old self).keeps_decisions(self) by { decisions_last(old self, self) }
+
+  if is_urgent { @coordinator.urgent.push(value) }
 
   spec before = history_of(@quorums, @voters, @sent)
   @sent.add(:propose(value))

@@ -10,7 +10,7 @@ fn Slot.ask(edit self, voters: [VoterId], message: Message) {
 test "a fast win that the coordinator never saw survives recovery and a restart" {
   var slot = Slot(Quorums.usual(5), each(RecoveryMode.all), 0)
   slot.propose(7)
-  slot.propose(8)
+  slot.propose(8, is_urgent: each(false, true))
   for id, value in [8, 7, 7, 7, 7] { _ = slot.deliver(:propose(value), :voter(id)) }
   expect slot.decision() == fast_vote(7)
 
@@ -21,6 +21,19 @@ test "a fast win that the coordinator never saw survives recovery and a restart"
     expect slot.coordinator.learner.decision == Vote { round, value: 7 }
     slot.restart_coordinator()
   }
+}
+
+test "an urgent proposal still goes first after a restart" {
+  var slot = Slot(Quorums.new(3, 3, 2), each(RecoveryMode.all), 0)
+  slot.propose(7)
+  slot.propose(8, is_urgent: true)
+  slot.ask([0], :propose(7))
+  slot.ask([1], :propose(8))
+  slot.restart_coordinator()
+
+  _ = slot.deliver(:propose(7), :coordinator)
+  slot.ask([0, 1], :prepare(2))
+  expect slot.sent.has(:accept(Vote { round: 2, value: 8 }))
 }
 
 // The fast quorum is 4, and nobody hears these votes. Recovery then decides the slot.
@@ -57,12 +70,13 @@ test "a reply says whether it has been sent before" {
 test "all agree, however messages are reordered, repeated and lost" (
   seed: u32,
   mode: RecoveryMode,
+  is_urgent: [Bool; 3],
 ) {
   var rng = random.new(seed)
   var slot = Slot(Quorums.usual(rng.between(1, 5)), mode, 2)
   nodes =
     List.filled_by(slot.voters.size, id => Node.voter(id)) + [:client(0), :client(1), :coordinator]
-  for value in 0..3 { slot.propose(value) }
+  for value in 0..3 { slot.propose(value, is_urgent[value]) }
   for _ in 0..2000 {
     if rng.below(200) == 0 { slot.restart_coordinator() }
     message = slot.sent.key_at(rng.below(slot.sent.size))

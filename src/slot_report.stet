@@ -100,6 +100,8 @@ fn reasoning(scenario: Scenario, reports: [Report], choice: Choice) -> Text {
 
   conclusion = if choice.reason is :could_have_won {
     "For all that these reports show, {chosen} could have won the fast round, so it is kept."
+  } else if choice.reason is :urgent {
+    "Nothing can have won, so any value is safe. {chosen} is urgent, so it goes first."
   } else if values.is_empty() {
     "Nothing can have won, so any value is safe. {chosen} is the one that prompted this round."
   } else {

@@ -39,6 +39,16 @@ test "a free choice is explained" {
     .contains("Nothing can have won, so any value is safe. None has more reported votes than #1.")
 }
 
+test "a choice that urgency changed is explained" {
+  expect first_slot("quorums fast 4 classic 3\npropose 0ms ann tea\nurgent 0ms bob coffee")
+    .contains("    Nothing can have won, so any value is safe. #2 is urgent, so it goes first.\n")
+}
+
+test "a possible winner is kept against an urgent proposal, with the usual reasoning" {
+  expect first_slot("propose 0ms ann tea\nurgent 0ms bob coffee").replace(" (urgent)", "")
+    == first_slot(collision)
+}
+
 test "a choice with no votes to go by is explained" {
   scenario = scenario_file.parse(two_coasts + collision)
   expect reasoning(scenario, [:no_vote, :no_vote, :no_vote, :silent], Choice {
