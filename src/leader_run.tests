@@ -33,3 +33,10 @@ test "hopeless storms leave slots undecided, and wins unnoticed" {
   runs = List.filled_by(100, seed => run(worlds.hopeless(u32(seed)), random.new(seed)))
   worlds.expect_every_ending(runs)
 }
+
+test "urgency changes nothing through a leader" (seed: u32) {
+  for scenario in [worlds.stormy(seed), worlds.hopeless(seed), worlds.flickering(seed)] {
+    expect run(scenario, random.new(seed))
+      == run(worlds.without_urgency(scenario), random.new(seed))
+  }
+}

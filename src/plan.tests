@@ -52,7 +52,11 @@ fn unplaced(voters: Size, edit rng: random.Rng) -> Text {
   if rng.chance(0.5) { text += "patience {rng.between(1, 600)}ms\n" }
   text += "down coordinator from {rng.below(300)}ms until {rng.between(300, 900)}ms\n"
   text += "down v0 from {rng.below(300)}ms until {rng.between(300, 90_000)}ms\n"
-  for _ in 0..rng.between(1, 4) { text += "propose {rng.below(200)}ms c{rng.below(3)} x\n" }
+  for _ in 0..rng.between(1, 4) {
+    keyword = if rng.chance(0.3) { "urgent" } else { "propose" }
+    text += "{keyword} {rng.below(200)}ms c{rng.below(3)} x\n"
+  }
+
   text
 }
 

@@ -36,6 +36,23 @@ test "an urgent proposal still goes first after a restart" {
   expect slot.sent.has(:accept(Vote { round: 2, value: 8 }))
 }
 
+test "a classic win survives a restart, though an urgent vote then comes to light" {
+  var slot = Slot(Quorums.new(3, 3, 2), each(RecoveryMode.all), 0)
+  slot.propose(7)
+  slot.propose(8, is_urgent: true)
+  slot.ask([0, 1], :propose(7))
+  _ = slot.deliver(:propose(8), :voter(2))
+  _ = slot.deliver(:propose(7), :coordinator)
+  if slot.sent.has(:prepare(1)) { slot.ask([0, 1], :prepare(1)) }
+  slot.ask([0, 1], :accept(Vote { round: 1, value: 7 }))
+  expect slot.decision() == Vote { round: 1, value: 7 }
+  slot.restart_coordinator()
+
+  _ = slot.deliver(:propose(8), :coordinator)
+  slot.ask([2, 1], :prepare(2))
+  expect slot.sent.has(:accept(Vote { round: 2, value: 7 }))
+}
+
 // The fast quorum is 4, and nobody hears these votes. Recovery then decides the slot.
 test "a slot is split if rivals have fast votes and none has a quorum" {
   (values, is_split): (List<Value>, Bool) = each(

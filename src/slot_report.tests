@@ -2,6 +2,7 @@ import random
 import ./coordinator { RecoveryMode }
 import ./fast_run
 import ./messages { Message, Vote }
+import ./recovery { Reason }
 import ./scenario_file
 import ./worlds { collision, two_coasts }
 
@@ -235,12 +236,20 @@ fn Told.at_most(self, vote: Vote) -> Int {
   @backers(vote) + @reports.count(report => report == :silent)
 }
 
+// The first of these votes to have the most backers.
+fn Told.favorite(self, votes: [Vote]) -> Value? {
+  votes.first_where(vote => votes.all(other => @backers(other) <= @backers(vote)))?.value
+}
+
 // All that may truthfully be said of a pick, given the reports that are printed above it.
-fn true_sentences(fast: Size, opening: Told, pick: Told, value: Value) -> List<Text> {
+fn true_sentences(scenario: Scenario, opening: Told, pick: Told, value: Value) -> List<Text> {
+  fast = scenario.quorums.fast
   (name, own, votes) = ("#{value + 1}", Vote { round: 0, value }, pick.votes())
   latest = Vote { round: votes.map(vote => vote.round).max() else 0, value }
   is_free = latest.round == 0 and (votes + [own]).all(vote => pick.at_most(vote) < fast)
   free = "Nothing can have won, so any value is safe."
+  urgent = pick.favorite(votes.filter(vote => scenario.proposals[vote.value].is_urgent))
+  usual = pick.favorite(votes)
 
   var facts: List<(Bool, Text)> = [
     (
@@ -252,12 +261,15 @@ fn true_sentences(fast: Size, opening: Told, pick: Told, value: Value) -> List<T
       "The latest reported vote is for {name}, in classic round {latest.round}."
         + " No other can have won, so it is kept.",
     ),
+    (is_free and urgent == value and usual != value, "{free} {name} is urgent, so it goes first."),
     (
-      is_free and votes.all(vote => pick.backers(vote) <= pick.backers(own)),
+      is_free and usual == value and (urgent else value) == value,
       "{free} None has more reported votes than {name}.",
     ),
     (
-      is_free and (opening.heading.contains("timed out") or opening.votes().has(own)),
+      is_free
+        and votes.is_empty()
+        and (opening.heading.contains("timed out") or opening.votes().has(own)),
       "{free} {name} is the one that prompted this round.",
     ),
   ]
@@ -287,7 +299,7 @@ fn expect_true_story(scenario: Scenario, slot: Slot, steps: [Told]) {
       picks.push(:accept(Vote { round, value }))
       expect step.reports.count(report => report != :silent) >= scenario.quorums.classic
       expect not step.sentences.is_empty()
-      truths = true_sentences(scenario.quorums.fast, steps[at - 1], step, value)
+      truths = true_sentences(scenario, steps[at - 1], step, value)
       for sentence in step.sentences { expect truths.has(sentence) }
     } else {
       round += 1
@@ -313,4 +325,24 @@ test "every recovery is reported, and all that's said of it is true" (
       expect_true_story(scenario, record.state, steps)
     }
   }
+}
+
+// The test above would show nothing of urgency if it never mattered in a storm. Giving way to
+// an earlier round is too rare there, so slot.tests stages it.
+test "in storms, urgent proposals go first, and give way to possible winners" {
+  var reasons = List<Reason>()
+  for seed in 0..300 {
+    scenario = worlds.flickering(u32(seed))
+    for record in fast_run.run(scenario, :coordinated, random.new(seed)).slots {
+      for step in record.recovery {
+        :chose(reports, choice) = step.action else continue
+        has_urgent = fast_values(reports).any(value => scenario.proposals[value].is_urgent)
+        gave_way = has_urgent and not scenario.proposals[choice.value].is_urgent
+        if gave_way or choice.reason is :urgent { reasons.push(choice.reason) }
+      }
+    }
+  }
+
+  expect reasons.has(:urgent) and reasons.has(:could_have_won)
+  expect not reasons.has(:free)
 }

@@ -280,3 +280,20 @@ test "in the sample, mira's second proposal goes first where that's safe" with s
     expect run_command("--samples 1 {options}", input: input).stdout.contains(row)
   })
 }
+
+// All that comes from a scenario's random schedules: the end of a report, or a whole plan.
+fn random_part(options: Str, input: Str) -> Text {
+  output = run_command("--samples 20 {options}", input: input).stdout
+  output.cut_text("Latency of a lone proposal").1 else output
+}
+
+test "random schedules have no urgent proposals, in a report or in a plan" with scenarios {
+  options = each("", "--plan")
+  plain = offices + "rate taro 5\nrate dara 5\nrate mira 5"
+  urgent = plain.replace("propose 1005ms", "urgent 1005ms").replace("propose 3", "urgent 3")
+  with_tool(() => {
+    expected = random_part(options, plain)
+    expect expected.contains("Latency as contention grows")
+    expect random_part(options, urgent) == expected
+  })
+}

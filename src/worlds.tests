@@ -68,6 +68,7 @@ pub const three_cities = """
 pub fn latencies(run: Run) -> List<Duration?> { run.outcomes.map(outcome => outcome.win?.latency) }
 
 // A busy schedule on a bad network. Every outage ends, so every proposal should win in the end.
+// None of the proposals may be urgent, or a few, or most.
 pub fn stormy(seed: u32) -> Scenario {
   var rng = random.new(seed)
   voters = rng.between(1, 7)
@@ -86,7 +87,13 @@ pub fn stormy(seed: u32) -> Scenario {
     text += "down {node} from {from}ms until {from + rng.between(1, 300)}ms\n"
   }
 
-  for _ in 0..rng.below(12) { text += "propose {rng.below(400)}ms c{rng.below(3)} x\n" }
+  var marks = random.stream(seed, 3)
+  urgent_share = F64(marks.below(3)) / 3.0
+  for _ in 0..rng.below(12) {
+    keyword = if marks.chance(urgent_share) { "urgent" } else { "propose" }
+    text += "{keyword} {rng.below(400)}ms c{rng.below(3)} x\n"
+  }
+
   scenario_file.parse(text)
 }
 
@@ -111,6 +118,11 @@ pub fn flickering(seed: u32) -> Scenario {
     scenario.outages.push(Outage { node: :voter(voter), from: gap, until: gap + 100ms })
   }
 
+  scenario
+}
+
+pub fn without_urgency(take scenario: Scenario) -> Scenario {
+  for edit proposal in scenario.proposals { proposal.is_urgent = false }
   scenario
 }
 
