@@ -65,6 +65,26 @@ pub spec fn is_right(quorums: Quorums, reports: [Report], choice: Choice) -> Boo
   }
 }
 
+// Of the reported votes that `counts` accepts, this value's is the first to have the most backers.
+spec fn is_favorite(reports: [Report], value: Value, counts: fn(Value) -> Bool) -> Bool {
+  counts(value) and any first in 0..reports.size {
+    reports[first] == :voted(fast_vote(value)) and every id, report in reports {
+      if report is :voted(vote) and counts(vote.value) {
+        backers(reports, vote) <= backers(reports, fast_vote(value))
+          and (id >= first or backers(reports, vote) < backers(reports, fast_vote(value)))
+      }
+    }
+  }
+}
+
+spec fn backers(reports: [Report], vote: Vote) -> Int {
+  reports.count(report => report == :voted(vote))
+}
+
+spec fn shows_urgent(reports: [Report], urgent: [Value]) -> Bool {
+  any report in reports { report is :voted(vote) and urgent.has(vote.value) }
+}
+
 // Picks the value for a classic round. `fallback` is only used if no voter reports a vote.
 // An `urgent` value only goes first if any value is safe, or the slot could be decided twice.
 pub fn choose(quorums: Quorums, reports: [Report], fallback: Value, urgent: [Value]) -> Choice {
@@ -76,6 +96,17 @@ pub fn choose(quorums: Quorums, reports: [Report], fallback: Value, urgent: [Val
   // No value is made up.
   claim result.value == fallback
     or any report in reports { report is :voted(vote) and vote.value == result.value }
+
+  // Where any value is safe, the urgent ones come first.
+  claim if result.reason is :free | :urgent and shows_urgent(reports, urgent) {
+    is_favorite(reports, result.value, value => urgent.has(value))
+  }
+
+  // With no urgent one, it goes by the votes alone.
+  claim if result.reason is :free and not shows_urgent(reports, urgent) {
+    is_favorite(reports, result.value, _ => true)
+      or result.value == fallback and every report in reports { report is not :voted(_) }
+  }
 
   prove every value: Value {
     if best_case(reports, value) >= quorums.fast { possible_winner(quorums, reports) == value }
@@ -91,10 +122,31 @@ pub fn choose(quorums: Quorums, reports: [Report], fallback: Value, urgent: [Val
     return Choice { value, reason: :could_have_won }
   }
 
-  cast = votes(reports)
-  usual = most_voted(reports, cast) else fallback
-  value = most_voted(reports, cast.filter(vote => urgent.has(vote.value))) else usual
+  usual = most_voted(reports, _ => true) else fallback
+  value = most_voted(reports, candidate => urgent.has(candidate)) else usual
   Choice { value, reason: if value == usual { :free } else { :urgent } }
+}
+
+// Urgency changes a pick only where any value is safe and an urgent one has a reported vote. The
+// reason says so exactly when it does.
+pub proof fn urgency_changes_nothing_else(
+  quorums: Quorums,
+  reports: [Report],
+  fallback: Value,
+  urgent: [Value],
+) {
+  require reports.size == quorums.voters
+  require reports.count(report => report != :silent) >= quorums.classic
+
+  claim {
+    plain = choose(quorums, reports, fallback, [])
+    choice = choose(quorums, reports, fallback, urgent)
+    if choice.reason is :urgent {
+      choice.value != plain.value and plain.reason is :free and shows_urgent(reports, urgent)
+    } else {
+      choice == plain
+    }
+  }
 }
 
 fn latest_vote(reports: [Report]) -> Vote? {
@@ -106,9 +158,14 @@ fn latest_vote(reports: [Report]) -> Vote? {
   votes(reports).max_by(vote => vote.round)
 }
 
-// A tie goes to the first candidate, so they come in the order of their voters.
-fn most_voted(reports: [Report], candidates: [Vote]) -> Value? {
-  candidates.min_by(vote => -reports.count(report => report == :voted(vote)))?.value
+// Only the values that `counts` accepts compete. A tie goes to the first voter's.
+fn most_voted(reports: [Report], counts: fn(Value) -> Bool) -> Value? {
+  best = try reports.max_by(report => {
+    competes = report is :voted(vote) and counts(vote.value)
+    if competes { reports.count(other => other == report) } else { 0 }
+  })
+
+  if best is :voted(vote) and counts(vote.value) { vote.value } else { none }
 }
 
 fn votes(reports: [Report]) -> List<Vote> {
