@@ -21,6 +21,9 @@ play 'a crash after each proposal' 50000 '' "$propose; $crash"
 play "a voter's outage after each proposal" 50000 '' "$propose; $blink"
 play 'a slot with many rounds' 200000 "$stuck\ntimeout 1s\npropose 0s vera x" "$crash"
 play 'proposals that all collide' 10000 '' 'print "propose 0s vera x\npropose 0s taro y"'
+play 'urgent proposals that all collide' 10000 'quorums fast 5 classic 3' \
+  'print "propose 0s vera x\nurgent 0s dara y"'
+grep -q 'is urgent, so it goes first' report || { echo 'urgency never mattered' >&2; code=1; }
 play 'many clients in one office' 300 '' 'print "client c" i " tokyo"'
 
 # One client soon asks too seldom to open many rounds, so here a new one joins every ten minutes.
