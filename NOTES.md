@@ -6,6 +6,8 @@
   round, or show a vote in an earlier classic round, that value may already be decided, and picking the
   urgent one would break rules 1 and 2. There the coordinator keeps that value, with the same reasoning
   as before, and the urgent proposal tries the next slot. So an emergency stop can still lose slots.
+  In the sample, mira's second proposal goes first with coordinated recovery, but not with classic
+  recovery, which goes by the promises alone.
 
 ## Rules that must always hold
 1. Each slot decides at most one value, and no node ever learns another.

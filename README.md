@@ -55,6 +55,31 @@ contention.
 With no file, it reads standard input. It exits with 1 if the scenario or the plan is refused, 2 for a
 wrong option or an unreadable file, and 3 if the report can't be written.
 
+## Urgent proposals
+
+Write `urgent` in place of `propose` to put a proposal first, and compare the two reports to see what
+that costs the others. In the sample with coordinated recovery, mira's second proposal loses two slots
+and takes 461.2ms. With `urgent 3010ms mira set price 9`, its first slot goes like this:
+
+    Slot 3: #6 wins in classic round 1
+      vera proposes #4: set price 10
+      omar proposes #5: set price 12
+      mira proposes #6 (urgent): set price 9
+      ...
+        Nothing can have won, so any value is safe. #6 is urgent, so it goes first.
+
+It now takes 197.1ms, while vera's goes from 176.9ms to 510.3ms, and omar's from 270.5ms to 371.5ms.
+
+- If any value is safe, and the coordinator's reports show a vote for an urgent proposal, it picks that
+  one. Among several, it picks the one with the most reported votes, and a tie goes to the first voter's.
+  The reasoning only mentions urgency where it changed the pick.
+- **An urgent proposal can still lose.** If the reports leave room for another to have won the fast
+  round, or show an earlier classic round, the coordinator keeps that value, or the slot could be
+  decided twice. That happens to mira's with classic recovery. It's still urgent in the next slot.
+- Voters, clients and the leader treat it like any other, so another can also beat it in the fast round.
+- Random schedules have no urgent proposals. A plan on your schedule plays them as urgent in every fast
+  setup.
+
 ## Plans
 
 The report tries one setup. A plan tries them all on your own traffic, which `rate` lines describe:
@@ -114,6 +139,7 @@ looks like `38ms` or `1.5s`. Declare a node above the lines that name it.
 | `coordinator OFFICE` | Where the coordinator is, and the leader that it's compared with. |
 | `delay OFFICE OFFICE TIME` | The one-way delay, needed for each pair. Within an office, it's 0ms unless given. |
 | `propose TIME CLIENT VALUE` | A proposal. The value is the rest of the line. |
+| `urgent TIME CLIENT VALUE` | An [urgent proposal](#urgent-proposals). Both kinds are numbered together, in the order of their lines. |
 | `rate CLIENT NUMBER` | A client's proposals per second, from 0.001 to 100000 with up to three decimals. If there are rates, random schedules draw clients in proportion to them, and never one without. |
 | `quorums fast SIZE classic SIZE` | By default, classic is a majority, and fast is the smallest safe size beside it. |
 | `jitter TIME` | Each message takes up to this much longer. |
@@ -133,9 +159,10 @@ which is `2.28ms` for the sample.
 
 ## What's proved
 
-These hold for any number of voters, however messages are delayed, reordered, repeated or lost, and
-whenever the coordinator crashes. They're claims about the code that the simulation runs: see
-src/slot.stet, src/recovery.stet and src/quorums.stet, and src/safety.stet for the argument.
+These hold for any number of voters, however messages are delayed, reordered, repeated or lost,
+whenever the coordinator crashes, and whichever proposals are urgent. They're claims about the code that
+the simulation runs: see src/slot.stet, src/recovery.stet and src/quorums.stet, and src/safety.stet for
+the argument.
 
 - Each slot decides at most one value, and that value was proposed for it.
 - Any decision that a client or the coordinator learns had a quorum of votes.
@@ -145,6 +172,14 @@ src/slot.stet, src/recovery.stet and src/quorums.stet, and src/safety.stet for t
 - With quorum sizes that are accepted, any two fast quorums and any classic quorum share a voter.
   Sizes are accepted exactly when neither exceeds the voters, 2 × fast + classic > 2 × voters, and
   classic is a majority.
+
+These hold of each pick, given the reports and which proposals are urgent: see src/recovery.stet. That
+the coordinator is given the right ones as urgent is only tested.
+
+- Where any value is safe, recovery picks the urgent one with the most reported votes. If no urgent one
+  has any, it picks the value with the most. A tie goes to the first voter's.
+- Urgency changes a pick only where any value is safe and an urgent one has a reported vote. It's
+  recorded as the reason exactly when it changed the pick.
 
 These hold for a whole run, with or without a leader, even where clients give up or slots stay
 undecided. See `run` in src/fast_run.stet and src/leader_run.stet, and src/placement.stet for the
@@ -202,7 +237,10 @@ Each message is also checked to be going to a kind of node that acts on it.
 
 - Every proposal wins in the end, and its client finds out, if outages end and it's patient enough.
 - A node learns a decision as soon as it has had a quorum's votes.
-- A crash makes the coordinator forget all but its round numbers.
+- A crash makes the coordinator forget all but its round numbers. It can still tell an urgent proposal.
+- A proposal is urgent in every slot that it tries, and random schedules have no urgent proposals.
+- Marking proposals urgent changes nothing through a leader. On random faulty networks, the leader's
+  whole run is compared with and without the marks.
 - Each proposal's latency, and its count of lost slots. Lone proposals are compared with sums of
   delays on random networks, and the rising rates with figures worked out from the jitter and loss.
 - Each table comes from the right runs, with the options that were given, and has each figure in the
