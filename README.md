@@ -160,25 +160,27 @@ which is `2.28ms` for the sample.
 ## What's proved
 
 These hold for any number of voters, however messages are delayed, reordered, repeated or lost,
-whenever the coordinator crashes, and whichever proposals are urgent. They're claims about the code that
-the simulation runs: see src/slot.stet, src/recovery.stet and src/quorums.stet, and src/safety.stet for
+whenever the coordinator crashes, and whichever proposals are urgent. They assume that a voter never
+forgets a vote or a promise, and that the coordinator never forgets a slot's round number. They're claims
+about the code that the simulation runs: see src/slot.stet and src/quorums.stet, and src/safety.stet for
 the argument.
 
 - Each slot decides at most one value, and that value was proposed for it.
 - Any decision that a client or the coordinator learns had a quorum of votes.
 - Recovery never asks for another value while one has won the fast round, or still could.
-- If the voters' reports leave room for a value to have won the fast round, recovery picks it. Once
-  they show an earlier classic round, it picks the value of the latest one.
 - With quorum sizes that are accepted, any two fast quorums and any classic quorum share a voter.
   Sizes are accepted exactly when neither exceeds the voters, 2 × fast + classic > 2 × voters, and
   classic is a majority.
 
-These hold of each pick, given the reports and which proposals are urgent: see src/recovery.stet. That
-the coordinator is given the right ones as urgent is only tested.
+These hold of the rule that picks a value in recovery: see src/recovery.stet. The rule goes only by the
+voters' reports that it's given. That the coordinator gives it the right reports and urgent proposals,
+and follows its pick, is only tested, though the rules above hold either way.
 
-- Where any value is safe, recovery picks the urgent one with the most reported votes. If no urgent one
+- If the reports show votes in earlier classic rounds, it picks the value of the latest.
+- Otherwise, if they leave room for a value to have won the fast round, it picks that one.
+- Otherwise any value is safe, and it picks the urgent one with the most reported votes. If no urgent one
   has any, it picks the value with the most. A tie goes to the first voter's.
-- Urgency changes a pick only where any value is safe and an urgent one has a reported vote. It's
+- Urgency changes a pick only in that last case, and only if an urgent one has a reported vote. It's
   recorded as the reason exactly when it changed the pick.
 
 These hold for a whole run, with or without a leader, even where clients give up or slots stay
@@ -188,14 +190,13 @@ argument.
 - No proposal is decided in two slots.
 - A client only counts a win if a quorum voted for its proposal, in one round of that slot.
 
-These hold of the pace that clients are given: see src/pacing.stet, `parse` in
-src/scenario_file.stet, and `with_coordinator_in` in src/scenario.stet, which gives each office of a plan
-its timeout and patience. That the runs keep to that pace is only tested, and so is finding the longest
-round trip.
+These hold of the rule for when a waiting client asks again, in a report and in every office of a plan:
+see src/pacing.stet, `parse` in src/scenario_file.stet, and `with_coordinator_in` in src/scenario.stet.
+That clients follow the rule is only tested. So is finding the longest round trip, here and for plans.
 
-- In any scenario that's accepted, the pace allows at most 3,000 timeouts on one slot, or on one
-  proposal through a leader.
-- The pace is the scenario's timeout until a client has waited longer than 100 of them.
+- In any scenario that's accepted, the rule allows at most 3,000 timeouts on one slot, or on one
+  proposal through a leader. That doesn't limit how many slots a proposal can lose.
+- It uses the scenario's timeout until a client has waited longer than 100 of them.
 - No scenario is accepted with a timeout under a hundredth of the longest round trip.
 
 These hold of the facts that the report is written from: see the end of src/slot.stet, and
@@ -213,8 +214,8 @@ These hold of a plan before it's turned into text: see src/plan.stet and src/set
 src/latency.stet, and `random_schedule` in src/contention.stet. That each row's figures come from the
 right run is only tested.
 
-- A plan has every allowed setup exactly once, and no other. None has quorums that would be refused, or
-  that survive too few voters down.
+- A plan has every allowed setup exactly once, and no other. None has quorums that would be refused.
+- Each setup's classic quorum can be met with `--survive` voters down. Its fast quorum may not be.
 - An office gets no setups only if the scenario gives a timeout, and that's under a hundredth of the
   longest round trip with the coordinator there.
 - The setups are best first, ties included, and the two that are compared are the best of their kinds.
