@@ -70,3 +70,63 @@ scenarios/offices.txt without its `propose` lines.
 6. **The largest plan at the highest rates takes 7 minutes, and prints nothing meanwhile.** On the sample's
    network, give all five clients a rate of 100000, and run `--plan --samples 100000`. With 1,000 samples,
    it takes 0.7s. README.md warns of this.
+
+## 2027-01-08, second review, at 960adaf
+
+No new bug was found. The code hasn't changed, so the two above are still open. There are five more
+matters for the owner to decide.
+
+### What was tried
+- Exact timing under contention. A second simulator, written after reading the code, played 5,000 random
+  scenarios with no jitter or loss. They had up to 9 voters, ties, outages, short timeouts and patience,
+  urgent proposals and both recovery modes, and some began nearly a year in. It agreed on both latencies
+  and the slots lost for all 37,658 proposals, and on every lone proposal.
+- The rising rates with jitter, loss and uneven rates. On 40 networks, 160 means agreed with that
+  simulator's, to within sampling error.
+- Limits that meet: the shortest timeout with 90% loss, a year's timeout with 40% loss, an hour's delay
+  and jitter with `--samples 100000`, 100% loss, and plans with 100 busy clients or a long outage of a
+  majority. None panicked, and the slowest took 17s.
+- Joiners, direction marks and lone carriage returns in values, numbers such as `1,5s`, `1e3ms` and `nan%`,
+  extreme seeds, and a pipe or a folder as FILE. Memory, and README.md's figures for the samples.
+
+### For the owner to decide
+Nothing in SPEC.md, README.md or NOTES.md rules these out.
+
+1. **A distant client that never proposes can hide contention, and inflate the cost of loss.**
+
+       voter a x
+       voter b y
+       voter c z
+       client p x
+       client q y
+       coordinator x
+       delay x y 1ms
+       delay x z 1ms
+       delay y z 1ms
+       rate p 5
+       rate q 5
+
+   With `--plan`, the rising rates reach 2,000 per second, and the leader is quicker from 50. Now add
+   `client idle w`, with no rate, and a delay of 100ms from w to each office. The table ends at 20 per
+   second, and every row says "neither". With `loss 1%` too, the idle client lengthens the default
+   timeout, and "leader by 0.1ms" becomes "leader by 4.0ms". Should a client with no rate count towards
+   the round trip that sets these?
+2. **Latency ignores the order of the slots.** On the sample's network:
+
+       propose 1000ms vera hello
+       propose 1005ms mira start deploy
+       propose 1010ms mira stop deploy
+
+   Mira's stop wins slot 1, and her start wins slot 2, so the log has them reversed. A slot whose client
+   gave up can also stay undecided after an outage ends, while later slots count as won. A system that
+   applies slots in order would wait longer than the report says, or for ever. Should README.md say so?
+3. **A verdict doesn't say when it's down to chance.** Double each rate in scenarios/traffic.txt, and run
+   `--plan` with seeds 1 to 20. Six say fast, by up to 2.3ms, and 14 say leader, by up to 3.4ms. At the
+   sample's own rates, all 20 say fast, but two move the best coordinator from virginia to dublin. Should
+   a close result be marked?
+4. **A large `--samples` takes gigabytes, and README.md only warns of time.** With `--samples 100000`, the
+   report on the sample's network peaks at 0.8GB and takes 29s. With 50 clients, it's 3.2GB and 159s.
+5. **A lone carriage return silently swallows the lines after it.** In scenarios/offices.txt, end just the
+   six `propose` lines with CR in place of LF. They're read as one proposal with a long value, and
+   "leader by 220.4ms" becomes "fast by 3.7ms". Such files are rare, and NOTES.md can be read either way:
+   CR is white space, but it's also a control character. Should it be refused?
