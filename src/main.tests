@@ -61,7 +61,7 @@ test "the schedule's means say when they leave a proposal out" with scenarios {
         #1 from bob     0.0ms           0  60.0ms   80.0ms
         #2 from ann  1000.0ms           0  60.0ms  180.0ms
         #3 from ann  2000.0ms           0  60.0ms  gave up
-        Mean of those that won both ways: fast 60.0ms, leader 130.0ms. Quicker: fast by 70.0ms.
+        Mean of those that won both ways: fast 60.0ms, leader 130.0ms. Fewer given up: fast.
       """)
   })
 }
