@@ -1,10 +1,20 @@
 // Sums up a run, or compares two runs of one schedule: without a leader and with one.
 import ./outcome { Outcome }
+import ./wording { rounded }
 
 pub data Summary { mean: Duration, p95: Duration }
 
+pub type Way = fast | leader
+pub type Verdict = fewer_given_up(Way) | quicker(Way, saving: Duration) | neither
+
 // So that like is compared with like, the summaries only cover the proposals that won both ways.
-pub data Comparison { fast: Summary, leader: Summary, left_out: Int }
+pub data Comparison { fast: Summary, leader: Summary, left_out: Int, verdict: Verdict }
+
+spec fn Verdict.favors(self, way: Way) -> Bool {
+  self is :fewer_given_up(favored) | :quicker(favored, _) and favored == way
+}
+
+spec fn given_up(run: [Outcome]) -> Int { run.count(outcome => outcome.win is none) }
 
 // One run's latencies, for those of the first `count` proposals that won in the other run too.
 spec fn shared_times(run: [Outcome], other: [Outcome], count: Int) -> [Duration] {
@@ -37,6 +47,12 @@ pub fn compare(fast: [Outcome], leader: [Outcome]) -> Comparison? {
     shared_times(fast, leader, fast.size).is_empty()
   }
 
+  // Giving up on its slowest proposals never earns a way the verdict.
+  claim if result is some(both) {
+    (if both.verdict.favors(:fast) { given_up(fast) <= given_up(leader) })
+      and (if both.verdict.favors(:leader) { given_up(leader) <= given_up(fast) })
+  }
+
   var fast_times = List<Duration>(), leader_times = List<Duration>()
   for value, outcome in fast {
     invariant fast_times == shared_times(fast, leader, value)
@@ -49,11 +65,31 @@ pub fn compare(fast: [Outcome], leader: [Outcome]) -> Comparison? {
     }
   }
 
+  (fast_won, leader_won) = (try summarize(fast_times), try summarize(leader_times))
   Comparison {
-    fast: try summarize(fast_times),
-    leader: try summarize(leader_times),
+    fast: fast_won,
+    leader: leader_won,
     left_out: fast.size - fast_times.size,
+    verdict: quicker(fast_won.mean, leader_won.mean),
   }
+}
+
+// Returns none if the two gave up on as many, and one has no latency to compare.
+pub fn judge(fast: Score, leader: Score) -> Verdict? {
+  claim if result is some(verdict) {
+    (if verdict.favors(:fast) { fast.gave_up <= leader.gave_up })
+      and (if verdict.favors(:leader) { leader.gave_up <= fast.gave_up })
+  }
+
+  if fast.gave_up < leader.gave_up { return :fewer_given_up(:fast) }
+  if leader.gave_up < fast.gave_up { return :fewer_given_up(:leader) }
+  quicker((try fast.latency).mean, (try leader.latency).mean)
+}
+
+fn quicker(fast: Duration, leader: Duration) -> Verdict {
+  saving = rounded(leader) - rounded(fast)
+  if saving == 0ms { return :neither }
+  if saving > 0ms { :quicker(:fast, saving) } else { :quicker(:leader, -saving) }
 }
 
 // The latency covers the proposals that won, and is none if none did.

@@ -12,6 +12,7 @@ test "a proposal that either run gave up on is left out of both" {
       fast: Summary { mean: 1ms, p95: 1ms },
       leader: Summary { mean: 2ms, p95: 2ms },
       left_out: 2,
+      verdict: :quicker(:fast, 1ms),
     }
 
   expect compare([gave_up], [won_after(1ms)]) is none

@@ -1,10 +1,10 @@
 // The tables that say whether skipping the leader pays.
 import unicode
 import ./contention { Level }
-import ./latency
+import ./latency { Verdict }
 import ./outcome { Outcome }
 import ./scenario { Scenario }
-import ./wording { label, rounded, time }
+import ./wording { label, time }
 
 pub fn schedule(scenario: Scenario, fast: [Outcome], leader: [Outcome]) -> Text {
   var rows: List<List<Text>> = [["Proposal", "Sent at", "Slots lost", "Fast", "Leader"]]
@@ -27,7 +27,7 @@ fn conclusion(fast: [Outcome], leader: [Outcome]) -> Text {
     else return "  No proposal won both ways, so there's no mean to compare.\n"
   scope = if both.left_out > 0 { " of those that won both ways" } else { "" }
   "  Mean{scope}: fast {time(both.fast.mean)}, leader {time(both.leader.mean)}."
-    + " Quicker: {quicker(both.fast.mean, both.leader.mean)}.\n"
+    + " {sentence(both.verdict)}\n"
 }
 
 // `outcomes` has a pair for each client: without a leader, and with one.
@@ -40,7 +40,7 @@ pub fn no_contention(scenario: Scenario, outcomes: [(Outcome, Outcome)]) -> Text
       latency_of(fast),
       latency_of(leader),
     ]
-    if fast.win is some(a) and leader.win is some(b) { row.push(quicker(a.latency, b.latency)) }
+    if latency.compare([fast], [leader]) is some(both) { row.push(cell(both.verdict)) }
     rows.push(row)
   }
 
@@ -75,7 +75,7 @@ fn level_row(level: Level) -> List<Text> {
   ]
   if level.latency is some(both) {
     row += [both.fast.mean, both.fast.p95, both.leader.mean, both.leader.p95].map(time)
-    row.push(quicker(both.fast.mean, both.leader.mean))
+    row.push(cell(both.verdict))
   }
 
   row
@@ -85,10 +85,20 @@ fn share(count: Int, total: Size) -> Text { "{(100.0 * F64(count) / F64(total)).
 
 fn rate(level: Level) -> F64 { 1_000_000.0 / F64(level.mean_gap.micros()) }
 
-pub fn quicker(fast: Duration, leader: Duration) -> Text {
-  saving = rounded(leader) - rounded(fast)
-  if saving == 0ms { return "neither" }
-  if saving > 0ms { "fast by {time(saving)}" } else { "leader by {time(-saving)}" }
+pub fn sentence(verdict: Verdict) -> Text {
+  match verdict {
+    :fewer_given_up(way) => "Fewer given up: {way.name}."
+    :quicker(_, _) | :neither => "Quicker: {cell(verdict)}."
+  }
+}
+
+// A verdict as it reads under the heading "Quicker".
+fn cell(verdict: Verdict) -> Text {
+  match verdict {
+    :fewer_given_up(way) => "fewer given up: {way.name}"
+    :quicker(way, saving) => "{way.name} by {time(saving)}"
+    :neither => "neither"
+  }
 }
 
 fn latency_of(outcome: Outcome) -> Text { outcome.win.map(win => time(win.latency)) else "gave up" }

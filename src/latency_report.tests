@@ -1,4 +1,5 @@
 import ./latency { Comparison, Summary }
+import ./outcome { Win }
 
 test "the table of contention says what its figures leave out" {
   fast = Summary { mean: 60ms, p95: 190ms }
@@ -9,7 +10,7 @@ test "the table of contention says what its figures leave out" {
       slots: 8,
       split_slots: 2,
       recovered_slots: 1,
-      latency: Comparison { fast, leader, left_out: 2 },
+      latency: Comparison { fast, leader, left_out: 2, verdict: :quicker(:fast, 20ms) },
     },
     Level { mean_gap: 50ms, slots: 8, split_slots: 3, recovered_slots: 0, latency: none },
   ]
@@ -22,6 +23,13 @@ test "the table of contention says what its figures leave out" {
       At 20 per second, the figures leave out 8 that didn't win both ways.
 
     """
+}
+
+fn won_after(latency: Duration) -> Outcome { Outcome { win: Win { slot: 0, latency } } }
+
+fn quicker(fast: Duration, leader: Duration) -> Text {
+  both = latency.compare([won_after(fast)], [won_after(leader)]) else panic("it won both ways")
+  cell(both.verdict)
 }
 
 expect quicker(60ms, 60ms) == "neither"
@@ -46,7 +54,29 @@ test "a verdict is the difference of the times as they're printed" (a: u16, b: u
 test "a rate gets a note as soon as it leaves out one proposal" {
   left_out = each(0, 1)
   times = Summary { mean: 60ms, p95: 60ms }
-  both = Comparison { fast: times, leader: times, left_out }
+  both = Comparison { fast: times, leader: times, left_out, verdict: :neither }
   level = Level { mean_gap: 1s, slots: 8, split_slots: 0, recovered_slots: 0, latency: both }
   expect rising_contention([level], 8).count("leave out") == left_out
+}
+
+// Each pair is one proposal's latency in microseconds, each way, or none if it was given up.
+test "a verdict names the way that gave up fewer, whatever the times" (pairs: List<(u16?, u16?)>) {
+  fast = pairs.map(pair => pair.0.map(micros => won_after(Int(micros) * 1us)) else Outcome {})
+  leader = pairs.map(pair => pair.1.map(micros => won_after(Int(micros) * 1us)) else Outcome {})
+  both = latency.compare(fast, leader)
+  level = Level { mean_gap: 1s, slots: 1, split_slots: 0, recovered_slots: 0, latency: both }
+  (line, row) = (conclusion(fast, leader), level_row(level))
+  if pairs.all(pair => pair.0 is none or pair.1 is none) {
+    expect line == "  No proposal won both ways, so there's no mean to compare.\n" and row.size == 3
+    return
+  }
+
+  extra = pairs.count(pair => pair.0 is none) - pairs.count(pair => pair.1 is none)
+  if extra == 0 {
+    expect both is some(means) and row[7] == quicker(means.fast.mean, means.leader.mean)
+    expect line.ends_with("ms. Quicker: {row[7]}.\n")
+  } else {
+    way = if extra > 0 { "leader" } else { "fast" }
+    expect row[7] == "fewer given up: {way}" and line.ends_with("ms. Fewer given up: {way}.\n")
+  }
 }

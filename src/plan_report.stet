@@ -1,6 +1,6 @@
 // Lays out a plan.
-import ./latency { Score }
-import ./latency_report { quicker, rising_contention, section }
+import ./latency
+import ./latency_report { rising_contention, section, sentence }
 import ./plan { Plan, Refusal, Trial }
 import ./scenario { Scenario }
 import ./wording { time }
@@ -19,7 +19,8 @@ pub fn write(scenario: Scenario, planned: Plan) -> Text {
     text += "  Left out: {scenario.offices[office]}, where the timeout is too short.\n"
   }
 
-  text += "  {verdict(planned.best_fast.score, planned.best_leader.score)}.\n"
+  verdict = latency.judge(planned.best_fast.score, planned.best_leader.score)
+  text += "  {verdict.map(sentence) else "No proposal won."}\n"
   if planned.growth is some(levels) { text += "\n" + rising_contention(levels, planned.proposals) }
   text
 }
@@ -45,11 +46,4 @@ fn row(scenario: Scenario, trial: Trial) -> List<Text> {
   var cells: List<Text> = [name, "{trial.score.gave_up}"]
   if trial.score.latency is some(won) { cells += [time(won.mean), time(won.p95)] }
   cells
-}
-
-fn verdict(fast: Score, leader: Score) -> Text {
-  if fast.gave_up < leader.gave_up { return "Fewer given up: fast" }
-  if leader.gave_up < fast.gave_up { return "Fewer given up: leader" }
-  (some(a), some(b)) = (fast.latency, leader.latency) else return "No proposal won"
-  "Quicker: {quicker(a.mean, b.mean)}"
 }
