@@ -30,6 +30,7 @@
 13. Urgency only changes a pick where the reports show a vote for an urgent proposal, so it has no effect
     on a scenario without `urgent` lines, or on a random schedule.
 14. Marking a proposal urgent never changes how any proposal fares through a leader.
+15. No verdict favors the way that gave up on more proposals.
 
 ## Other rules
 - A schedule doesn't name slots. A client uses the one after all that it has used or heard of.
@@ -57,6 +58,8 @@
 - In the report and the table of rising rates, means and p95s leave out a proposal that either way gave
   up on, and a note says so. A plan's rows cover all that each setup won, and its "Quicker" compares
   those means, even if the two setups gave up on different proposals.
+- Where no proposal won both ways, the schedule or a rising rate has no verdict, even if one way gave up
+  on fewer.
 - Times are printed to 0.1ms, and "Quicker" compares them as they're printed.
 - A delay that no message takes has no effect, though every pair of offices needs one.
 - In a plan, `down coordinator` applies to each setup's coordinator or leader, wherever it is.

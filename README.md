@@ -43,6 +43,10 @@ followed. A slot counts as recovered if the coordinator opened a classic round, 
 timeout. So if many more slots are recovered than split, look to the timeout or the loss, and not to
 contention.
 
+The means leave out any proposal that either way gave up on. So where the two gave up on different
+numbers, the verdict names the one that gave up on fewer, in place of the quicker one. That's
+`Fewer given up: leader.` after the schedule's means, and `fewer given up: leader` in a row.
+
 | Option | Effect |
 |-|-|
 | `--brief` | Leaves out the slots. |
@@ -209,6 +213,8 @@ src/latency.stet. The proofs stop there, so turning them into text is only teste
 - A slot is split exactly when two or more proposals had fast votes, and none had a fast quorum.
 - Given each proposal's latency, the mean (in whole microseconds) and the p95 (the shortest time that
   covers 95%) are right. They cover just the proposals that won both ways, and the rest are counted.
+- No verdict favors the way that gave up on more proposals. If the numbers differ, any verdict names the
+  way that gave up on fewer. A plan's verdict follows the same rule, given the two rows that it compares.
 
 These hold of a plan before it's turned into text: see src/plan.stet and src/setups.stet, `score` in
 src/latency.stet, and `random_schedule` in src/contention.stet. That each row's figures come from the
@@ -246,6 +252,7 @@ Each message is also checked to be going to a kind of node that acts on it.
   delays on random networks, and the rising rates with figures worked out from the jitter and loss.
 - Each table comes from the right runs, with the options that were given, and has each figure in the
   right row and column.
+- Where both ways gave up on as many, the verdict is the difference of their means as they're printed.
 - The split slots are counted correctly, from each row's run without a leader.
 - The report's words. On random faulty networks, each slot's votes and winner are read back from the
   text and compared with the messages that were sent. So is each recovery, and every sentence of its

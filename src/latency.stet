@@ -10,8 +10,13 @@ pub type Verdict = fewer_given_up(Way) | quicker(Way, saving: Duration) | neithe
 // So that like is compared with like, the summaries only cover the proposals that won both ways.
 pub data Comparison { fast: Summary, leader: Summary, left_out: Int, verdict: Verdict }
 
-spec fn Verdict.favors(self, way: Way) -> Bool {
-  self is :fewer_given_up(favored) | :quicker(favored, _) and favored == way
+// Given how many proposals each way gave up on, times only decide where those are equal.
+spec fn Verdict.respects(self, fast: Int, leader: Int) -> Bool {
+  match self {
+    :fewer_given_up(:fast) => fast < leader
+    :fewer_given_up(:leader) => leader < fast
+    :quicker(_, _) | :neither => fast == leader
+  }
 }
 
 spec fn given_up(run: [Outcome]) -> Int { run.count(outcome => outcome.win is none) }
@@ -48,10 +53,7 @@ pub fn compare(fast: [Outcome], leader: [Outcome]) -> Comparison? {
   }
 
   // Giving up on its slowest proposals never earns a way the verdict.
-  claim if result is some(both) {
-    (if both.verdict.favors(:fast) { given_up(fast) <= given_up(leader) })
-      and (if both.verdict.favors(:leader) { given_up(leader) <= given_up(fast) })
-  }
+  claim if result is some(both) { both.verdict.respects(given_up(fast), given_up(leader)) }
 
   var fast_times = List<Duration>(), leader_times = List<Duration>()
   for value, outcome in fast {
@@ -66,28 +68,30 @@ pub fn compare(fast: [Outcome], leader: [Outcome]) -> Comparison? {
   }
 
   (fast_won, leader_won) = (try summarize(fast_times), try summarize(leader_times))
+  verdict = judge(
+    Score { gave_up: fast.count(outcome => outcome.win is none), latency: fast_won },
+    Score { gave_up: leader.count(outcome => outcome.win is none), latency: leader_won },
+  )
   Comparison {
     fast: fast_won,
     leader: leader_won,
     left_out: fast.size - fast_times.size,
-    verdict: quicker(fast_won.mean, leader_won.mean),
+    verdict: try verdict,
   }
 }
 
 // Returns none if the two gave up on as many, and one has no latency to compare.
 pub fn judge(fast: Score, leader: Score) -> Verdict? {
   claim if result is some(verdict) {
-    (if verdict.favors(:fast) { fast.gave_up <= leader.gave_up })
-      and (if verdict.favors(:leader) { leader.gave_up <= fast.gave_up })
+    verdict.respects(fast.gave_up, leader.gave_up)
+  } else {
+    fast.gave_up == leader.gave_up and (fast.latency is none or leader.latency is none)
   }
 
   if fast.gave_up < leader.gave_up { return :fewer_given_up(:fast) }
   if leader.gave_up < fast.gave_up { return :fewer_given_up(:leader) }
-  quicker((try fast.latency).mean, (try leader.latency).mean)
-}
 
-fn quicker(fast: Duration, leader: Duration) -> Verdict {
-  saving = rounded(leader) - rounded(fast)
+  saving = rounded((try leader.latency).mean) - rounded((try fast.latency).mean)
   if saving == 0ms { return :neither }
   if saving > 0ms { :quicker(:fast, saving) } else { :quicker(:leader, -saving) }
 }
