@@ -1,9 +1,10 @@
 // These tests run the real main with --plan, on a simulated machine.
 import server/scenarios { CommandResult, run_command }
 import ./main
-import ./worlds { collision, three_cities, two_coasts }
+import ./worlds { collision, three_cities, three_offices, two_coasts }
 
 const offices: Str = embed "../scenarios/offices.txt"
+const traffic: Str = embed "../scenarios/traffic.txt"
 
 fn with_tool(scene: fn()) { scenarios.run(main.main, autostart: false, scene) }
 
@@ -236,6 +237,39 @@ test "traffic at the scenario's rates meets its outages" with scenarios {
     """
   with_tool(() => {
     expect run_command("--plan --survive 0 --samples 20", input: input).stdout == expected
+  })
+}
+
+test "outages that the traffic doesn't reach add a line, and change nothing else" with scenarios {
+  outages = "down virginia from 3600s\ndown oregon from 3600s"
+  line = "  Outages that begin after the last proposal is sent: 2.\n"
+  with_tool(() => {
+    calm = run_command("--plan --samples 10", input: traffic).stdout
+    expect run_command("--plan --samples 10", input: traffic + outages).stdout
+      == calm.replace("  Quicker: ", "{line}  Quicker: ")
+  })
+}
+
+// The only proposal is sent at 0ms.
+test "later outages are counted between the offices left out and the verdict" with scenarios {
+  input = three_offices + """
+    delay o0 o3 6000ms
+    delay o1 o3 6000ms
+    delay o2 o3 6000ms
+    timeout 110ms
+    down v2 from 0ms until 10ms
+    down v1 from 0.001ms until 10ms
+    down v1 from 3600000ms
+    down coordinator from 7200000ms until 7300000ms
+    rate c0 2.5
+    """
+  with_tool(() => {
+    expect run_command("--plan --samples 1", input: input).stdout.contains("""
+      fast in o2, quorums 3 and 2, coordinated recovery        0  100.0ms  100.0ms
+        Left out: o3, where the timeout is too short.
+        Outages that begin after the last proposal is sent: 3.
+        Quicker: leader by 60.0ms.
+      """)
   })
 }
 
