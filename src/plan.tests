@@ -1,5 +1,7 @@
 import ./coordinator { RecoveryMode }
 import ./latency { Summary }
+import ./plan_report
+import ./scenario { Outage }
 import ./scenario_file
 import ./setups { Protocol }
 import ./worlds { collision, two_coasts }
@@ -129,4 +131,33 @@ test "the rising rates get the best two setups, each as its own file would give 
   )
   led = scenario_file.parse("{text}coordinator o{leader.office}")
   expect planned.growth == contention.sweep(own, mode, led, 3, seed)
+}
+
+// Outages begin just before each proposal, with it, just after it and long after. Some are repeats.
+test "a plan with rates counts the outages that begin after all its proposals" (
+  seed: u32,
+  has_rates: Bool,
+) {
+  var rng = random.new(seed)
+  rates = if has_rates { "rate ann 2.5\nrate bob 7.5\n" } else { "" }
+  var scenario = scenario_file.parse("{two_coasts}{rates}propose {rng.below(900)}ms ann x")
+  samples = rng.between(1, 3)
+  sent = contention.at_rate(scenario, 10, samples, seed).map(proposal => proposal.at)
+  for _ in 0..rng.below(6) {
+    from = max(sent[rng.below(samples)] + [-1us, 0us, 1us, 1h][rng.below(4)], 0ms)
+    until = if rng.chance(0.5) { some(from + 50ms) } else { none }
+    scenario.outages.push(Outage {
+      node: if rng.chance(0.5) { :coordinator } else { :voter(0) },
+      from,
+      until,
+    })
+  }
+
+  later = scenario.outages.count(outage => sent.all(at => at < outage.from))
+  text = plan_report.write(scenario, make(scenario, none, samples, seed))
+  if has_rates and later > 0 {
+    expect text.count("\n  Outages that begin after the last proposal is sent: {later}.\n") == 1
+  } else {
+    expect not text.contains("Outages")
+  }
 }
