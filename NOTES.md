@@ -63,8 +63,8 @@
 - Times are printed to 0.1ms, and "Quicker" compares them as they're printed.
 - A delay that no message takes has no effect, though every pair of offices needs one.
 - In a plan, `down coordinator` applies to each setup's coordinator or leader, wherever it is.
-- A random schedule starts at 0ms, so a plan with rates only meets the outages that come before its
-  proposals are done.
+- A random schedule starts at 0ms. An outage that begins after its last proposal is sent is counted as
+  later, even if it catches a proposal that's still waiting.
 - The rising rates run from about one proposal in 100 round trips to about five in each. Those runs draw
   on the clients in proportion to their rates, or on all alike if there are none. They have the
   scenario's jitter and loss, but not its outages. In a plan, the round trip is the best fast setup's,

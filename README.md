@@ -116,6 +116,9 @@ So skipping the leader pays for this traffic, until it doubles.
 
 - The traffic is `--samples` proposals at random times, at the sum of the rates. With no rates, it's
   the scenario's schedule, and with neither, the plan is refused. Jitter, loss and outages apply.
+- With rates, the traffic can end before an outage begins. A line before the verdict then counts the `down`
+  lines that begin strictly later than the last proposal, as in
+  `Outages that begin after the last proposal is sent: 2.` More samples reach later outages.
 - Every office that the scenario names gets a leader, and a fast setup for each recovery mode and each
   fast quorum size, with the smallest classic size that's accepted beside it. The scenario has to be
   acceptable as it stands, but `coordinator`, `quorums`, `--recovery` and `--brief` don't narrow the plan.
@@ -226,6 +229,7 @@ right run is only tested.
   longest round trip with the coordinator there.
 - The setups are best first, ties included, and the two that are compared are the best of their kinds.
 - Given how each proposal fared, a row's count of those given up, its mean and its p95 are right.
+- Given the traffic, the outages that are counted as later are just those that begin after every proposal.
 - A plan for an accepted scenario is refused exactly when there's no traffic, or `--survive` is half of
   the voters or more.
 - If there are rates, a random schedule never draws a client without one.
@@ -261,7 +265,7 @@ Each message is also checked to be going to a kind of node that acts on it.
   proposal's fate is compared with a run of the scenario's text, rewritten to that setup. The plan's
   table of rising rates is compared in the same way.
 - Random schedules share their proposals in proportion to the rates, and a plan's keeps to their sum.
-- A plan's words, including its lines for the offices that were left out.
+- A plan's words, including its lines for the offices that were left out and for later outages.
 - The same scenario and options give the same report.
 - Reading scenarios, and the network's timing. The timeout that a refusal offers is the shortest that's
   accepted.

@@ -16,6 +16,7 @@ pub data Plan {
   proposals: Size,
   trials: List<Trial>,  // best first
   left_out: List<OfficeId>,
+  later_outages: Int,  // those that begin after the last proposal, if the scenario has rates
   best_fast: Trial,
   best_leader: Trial,
   growth: List<Level>?,  // the best two at rising rates, if the scenario has rates
@@ -110,6 +111,7 @@ pub fn make(scenario: Scenario, survive: Int?, samples: SampleSize, seed: Int) -
     proposals: busy.proposals.size,
     trials,
     left_out: offices.filter(office => setups.is_left_out(scenario, office)),
+    later_outages: count_later_outages(busy),
     best_fast,
     best_leader,
     growth,
@@ -126,6 +128,20 @@ fn with_traffic(scenario: Scenario, samples: SampleSize, seed: Int) -> (Scenario
 
   if scenario.proposals.is_empty() { fail Refusal.no_traffic }
   (scenario, random.new(seed))
+}
+
+// The user chose where a schedule ends, but can't see where random traffic does.
+fn count_later_outages(busy: Scenario) -> Int {
+  claim result
+    == if busy.rates.is_empty() {
+      0
+    } else {
+      busy.outages.count(outage => busy.proposals.all(proposal => proposal.at < outage.from))
+    }
+
+  if busy.rates.is_empty() { return 0 }
+  last = busy.proposals.max_by(proposal => proposal.at) else panic("a plan has traffic")
+  busy.outages.count(outage => outage.from > last.at)
 }
 
 fn play(scenario: Scenario, setup: Setup, take rng: random.Rng) -> Run {

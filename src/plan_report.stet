@@ -19,6 +19,10 @@ pub fn write(scenario: Scenario, planned: Plan) -> Text {
     text += "  Left out: {scenario.offices[office]}, where the timeout is too short.\n"
   }
 
+  if planned.later_outages > 0 {
+    text += "  Outages that begin after the last proposal is sent: {planned.later_outages}.\n"
+  }
+
   verdict = latency.judge(planned.best_fast.score, planned.best_leader.score)
   text += "  {verdict.map(sentence) else "No proposal won."}\n"
   if planned.growth is some(levels) { text += "\n" + rising_contention(levels, planned.proposals) }
