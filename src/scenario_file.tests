@@ -30,6 +30,12 @@ test "the default timeout allows for jitter, and the default patience for the ti
   expect parse(nodes + "timeout 7s").patience == 70s
 }
 
+test "a client with no rate counts for the default timeout and the shortest one" {
+  text = "voter v a\nclient near a\nclient far b\ncoordinator a\ndelay a b 100ms\nrate near 5\n"
+  expect parse(text).timeout == 201ms
+  expect error_in(text + "timeout 1.999ms").ends_with("it has to be at least 2ms")
+}
+
 test "settings can be given" {
   scenario = parse(nodes + "jitter 2ms\nloss 25%\ntimeout 1.5s\npatience 9s\ndelay oslo oslo 1ms")
   expect (scenario.jitter, scenario.timeout, scenario.patience) == (2ms, 1500ms, 9s)
