@@ -19,6 +19,39 @@ test "the rates don't go by a leader that's somewhere else" {
   expect levels.all(level => level.latency?.fast.mean == 0ms and level.latency?.leader.mean == 2s)
 }
 
+fn gaps_tried(text: Str) -> List<Duration> {
+  scenario = scenario_file.parse(text)
+  sweep(scenario, :classic, scenario, 1, 1).map(level => level.mean_gap)
+}
+
+// The clients may share offices, and any of them may be in the schedule.
+test "with rates, the table is the one for just the clients that have a rate" (seed: u32) {
+  var rng = random.new(seed)
+  var network = "coordinator o{rng.below(5)}\njitter {rng.below(3)}ms\n"
+  for id in 0..rng.between(1, 3) { network += "voter v{id} o{rng.below(5)}\n" }
+  for from in 0..5 {
+    for to in from..5 {
+      network += "delay o{from} o{to} {rng.below(4000 >> rng.below(12))}ms\n"
+    }
+  }
+
+  var everyone = "", proposers = ""
+  surely_rated = rng.below(4)
+  for id in 0..4 {
+    client = "client c{id} o{rng.below(5)}\n"
+    everyone += client
+    if rng.chance(0.5) { everyone += "propose 0ms c{id} x\n" }
+    if id == surely_rated or rng.chance(0.3) {
+      everyone += "rate c{id} {rng.between(1, 100)}\n"
+      proposers += client
+    }
+  }
+
+  expect gaps_tried(network + everyone) == gaps_tried(network + proposers)
+  expect gaps_tried(network + proposers)
+    == mean_gaps(scenario_file.parse(network + proposers).longest_round_trip())
+}
+
 test "a lone proposal meets no faults" {
   scenario = scenario_file.parse(two_coasts + "jitter 9ms\nloss 100%\ndown coordinator from 0ms")
   (fast, leader) = alone(scenario, 0, :classic)
