@@ -31,6 +31,8 @@
     on a scenario without `urgent` lines, or on a random schedule.
 14. Marking a proposal urgent never changes how any proposal fares through a leader.
 15. No verdict favors the way that gave up on more proposals.
+16. Where there are rates, a client without one never changes which rates the table tries for a given
+    coordinator.
 
 ## Other rules
 - A schedule doesn't name slots. A client uses the one after all that it has used or heard of.

@@ -47,6 +47,10 @@ The means leave out any proposal that either way gave up on. So where the two ga
 numbers, the verdict names the one that gave up on fewer, in place of the quicker one. That's
 `Fewer given up: leader.` after the schedule's means, and `fewer given up: leader` in a row.
 
+The rising rates go by the longest round trip. If there are `rate` lines, that leaves out the clients
+without one, in a report or a plan. Those clients still count for the default timeout and the shortest
+that's accepted.
+
 | Option | Effect |
 |-|-|
 | `--brief` | Leaves out the slots. |
@@ -265,6 +269,8 @@ Each message is also checked to be going to a kind of node that acts on it.
   proposal's fate is compared with a run of the scenario's text, rewritten to that setup. The plan's
   table of rising rates is compared in the same way.
 - Random schedules share their proposals in proportion to the rates, and a plan's keeps to their sum.
+- Where there are rates, a client without one doesn't change which rates the table tries for a given
+  coordinator. On random networks, the rates are compared with and without those clients.
 - A plan's words, including its lines for the offices that were left out and for later outages.
 - The same scenario and options give the same report.
 - Reading scenarios, and the network's timing. The timeout that a refusal offers is the shortest that's

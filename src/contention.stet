@@ -41,7 +41,7 @@ pub fn sweep(
   samples: SampleSize,
   seed: Int,
 ) -> List<Level> {
-  mean_gaps(scenario.longest_round_trip()).map(mean_gap => {
+  mean_gaps(scenario.traffic_round_trip()).map(mean_gap => {
     proposals = random_schedule(scenario, mean_gap, samples, seed)
     busy = with_schedule(scenario, proposals)
     fast = fast_run.run(busy, mode, random.stream(seed, network_stream))

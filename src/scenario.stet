@@ -62,10 +62,18 @@ pub fn Scenario.delay(self, from: Node, to: Node) -> Duration {
   @delays[@office_of(from)][@office_of(to)]
 }
 
+pub fn Scenario.longest_round_trip(self) -> Duration { @longest_round_trip_for(@clients) }
+
+// The same, for just the clients that a random schedule draws on.
+pub fn Scenario.traffic_round_trip(self) -> Duration {
+  if @rates.is_empty() { return @longest_round_trip() }
+  @longest_round_trip_for(@rates.keys().map(client => @clients[client]))
+}
+
 // Only the delays that messages take count. None goes between two clients, or between two voters.
-pub fn Scenario.longest_round_trip(self) -> Duration {
+fn Scenario.longest_round_trip_for(self, senders: [Member]) -> Duration {
   voters = Set.of(@voters.map(voter => voter.office))
-  clients = Set.of(@clients.map(client => client.office))
+  clients = Set.of(senders.map(client => client.office))
   var longest = 0ms
   for voter in voters {
     for client in clients { longest = max(longest, @delays[voter][client]) }
