@@ -4,7 +4,7 @@ import ./slot { Node }
 import ./worlds { two_coasts }
 
 expect mean_gaps(80ms) == [5s, 2s, 1s, 500ms, 200ms, 100ms, 50ms, 20ms]
-expect mean_gaps(0ms) == [100ms, 50ms, 20ms, 10ms, 5ms, 2ms, 1ms, 500us, 200us]
+expect mean_gaps(0ms) == [5ms, 2ms, 1ms, 500us, 200us, 100us, 50us, 20us, 10us]
 
 test "the rates go by a round trip that includes the jitter" {
   scenario = scenario_file.parse(two_coasts + "jitter 460ms")

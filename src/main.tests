@@ -189,10 +189,23 @@ test "a row with no latencies still has both shares" with scenarios {
     table = rising_rates("--samples 2", input)
     expect table.contains("""
       Per second  Slots split  Slots recovered  Fast mean  p95  Leader mean  p95  Quicker
-        10                 0.0%             0.0%
-        20                 0.0%             0.0%
+        50                 0.0%             0.0%
+        100                0.0%             0.0%
       """)
-    expect table.count("leave out 2 that didn't win both ways") == 9
+    expect table.count("leave out 2 that didn't win both ways") == 8
+  })
+}
+
+// In the second, the client that proposes is no time at all from the voters.
+test "in one office, the rising rates reach heavy contention" with scenarios {
+  (lines, rates) = each(
+    ("client c1 o0\ndelay o0 o0 0.050ms", "100 200 500 1000 2000 5000 10000 20000 50000"),
+    ("client c1 o1\ndelay o0 o1 30ms", "200 500 1000 2000 5000 10000 20000 50000 100000"),
+  )
+  office = "voter v0 o0\nvoter v1 o0\nvoter v2 o0\nclient c0 o0\ncoordinator o0\nrate c0 1\n"
+  with_tool(() => {
+    table = rising_rates("--brief --samples 1", "{office}{lines}\npropose 0ms c0 p1")
+    expect table.lines()[2..].map(row => row.words().list()[0]).join(" ") == rates
   })
 }
 
