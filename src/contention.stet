@@ -63,6 +63,9 @@ fn with_schedule(scenario: Scenario, take proposals: List<Proposal>) -> Scenario
 
 // Round numbers from 100 round trips, where proposals seldom meet, down to a fifth of one.
 fn mean_gaps(round_trip: Duration) -> List<Duration> {
+  // No rate is under one in 100 round trips, or over 100,000 per second.
+  claim every gap in result { 10us <= gap <= max(round_trip, 50us) * 100 }
+
   scale = max(round_trip, 1ms)
   var gaps = List<Duration>(), power = 1us
   while power <= scale * 100 {

@@ -6,6 +6,16 @@ import ./worlds { two_coasts }
 expect mean_gaps(80ms) == [5s, 2s, 1s, 500ms, 200ms, 100ms, 50ms, 20ms]
 expect mean_gaps(0ms) == [5ms, 2ms, 1ms, 500us, 200us, 100us, 50us, 20us, 10us]
 
+// The longest round trip is four hours. Round numbers are up to 2.5 times apart.
+test "at any scale, the rates span one in 100 round trips to five in each" (seed: u32) {
+  var rng = random.new(seed)
+  round_trip = rng.below(14_400_000_001 >> rng.below(34))
+  (counted, gaps) = (max(round_trip, 50), mean_gaps(round_trip * 1us).map(gap => gap.micros()))
+  expect gaps.first() is some(longest) and 40 * counted < longest <= 100 * counted
+  expect gaps.last() is some(shortest) and counted / 5 <= shortest and 2 * shortest < counted
+  for at in 1..gaps.size { expect 4 * gaps[at] <= 2 * gaps[at - 1] <= 5 * gaps[at] }
+}
+
 test "the rates go by a round trip that includes the jitter" {
   scenario = scenario_file.parse(two_coasts + "jitter 460ms")
   levels = sweep(scenario, :classic, scenario, 1, 1)
