@@ -47,9 +47,10 @@ The means leave out any proposal that either way gave up on. So where the two ga
 numbers, the verdict names the one that gave up on fewer, in place of the quicker one. That's
 `Fewer given up: leader.` after the schedule's means, and `fewer given up: leader` in a row.
 
-The rising rates go by the longest round trip. If there are `rate` lines, that leaves out the clients
-without one, in a report or a plan. Those clients still count for the default timeout and the shortest
-that's accepted.
+The rising rates run from about one proposal in 100 of the longest round trip to about five in each. Here
+a round trip under 0.05ms counts as 0.05ms, so they never pass 100,000 per second. If there are `rate`
+lines, clients without one don't count towards that round trip, in a report or a plan. They still count
+for the default timeout and the shortest that's accepted.
 
 | Option | Effect |
 |-|-|
@@ -237,6 +238,11 @@ right run is only tested.
 - A plan for an accepted scenario is refused exactly when there's no traffic, or `--survive` is half of
   the voters or more.
 - If there are rates, a random schedule never draws a client without one.
+
+This holds of the rates that are chosen for the table: see `mean_gaps` in src/contention.stet. That they
+span the whole range is only tested.
+
+- None is over 100,000 per second, or under one proposal in 100 round trips of at least 0.05ms.
 
 ## What's checked as it runs
 

@@ -66,7 +66,7 @@ fn mean_gaps(round_trip: Duration) -> List<Duration> {
   // No rate is under one in 100 round trips, or over 100,000 per second.
   claim every gap in result { 10us <= gap <= max(round_trip, 50us) * 100 }
 
-  scale = max(round_trip, 1ms)
+  scale = max(round_trip, 50us)
   var gaps = List<Duration>(), power = 1us
   while power <= scale * 100 {
     gaps.extend([power, power * 2, power * 5])
