@@ -377,3 +377,38 @@ test "an urgent line with no value is refused" with scenarios {
     }
   })
 }
+
+test "a carriage return ends a proposal or a comment" with scenarios {
+  (network, some(schedule)) = offices.cut_text("# One proposal") else panic("it has that comment")
+  with_tool(() => {
+    result =
+      run_command("--samples 1", input: "{network}# One proposal{schedule.replace("\n", "\r")}")
+    expect result.stdout.contains("Quicker: leader by 220.4ms.")
+    expect result == run_command("--samples 1", input: offices)
+  })
+}
+
+test "line endings can be mixed" with scenarios {
+  input =
+    "voter v0 o0\nvoter v1 o1\r\nvoter v2 o2\nclient c0 o0\r\nclient c1 o1\ncoordinator o0\r\n"
+      + "delay o0 o1 20ms\ndelay o0 o2 50ms\r\ndelay o1 o2 40ms\nrate c0 1\r\n"
+      + "# the schedule\rpropose 0ms c0 p1\rpropose 0ms c1 p2\rpropose 1000ms c1 p3\r"
+  with_tool(() => {
+    expect run_command("--samples 1", input: input).stdout.contains("""
+      #1 from c0     0.0ms           0  100.0ms  40.0ms
+        #2 from c1     0.0ms           1  160.0ms  40.0ms
+        #3 from c1  1000.0ms           0   80.0ms  40.0ms
+        Mean: fast 113.3ms, leader 40.0ms. Quicker: leader by 73.3ms.
+      """)
+  })
+}
+
+test "a refusal's line number counts every kind of ending" with scenarios {
+  input = "voter v0 o0\r\nclient c0 o0\r\r\ncoordinator o0\n\rpropose 0ms c0 p1\rbogus\n"
+  with_tool(() => {
+    expect run_command("", input: input) == CommandResult {
+      exit_code: 1,
+      stderr: "fastvotes: line 7: no line can begin with \"bogus\"\n",
+    }
+  })
+}
