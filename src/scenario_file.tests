@@ -127,6 +127,27 @@ test "a timeout of 0ms is refused, even where messages take no time" {
     == "the timeout is too short: with these delays, it has to be at least 0.001ms"
 }
 
+test "a scenario reads the same whichever line endings it has" (seed: u32) {
+  var rng = random.new(seed)
+  extras = ["", " ", "# a note", "propose 0ms ann tea", "urgent 1s ann stop now ", "jitter 1ms"]
+  lines = nodes.lines() + List.filled_by(rng.below(8), _ => extras[rng.below(extras.size)])
+  var mixed: Text = if rng.chance(0.2) { "\u{feff}" } else { "" }
+  for line in lines {
+    mixed += line
+
+    // Straight after a carriage return, a line feed wouldn't be an ending of its own.
+    mixed += ["\r", "\r\n", "\n"][rng.below(if mixed.ends_with("\r") { 2 } else { 3 })]
+  }
+
+  plain = lines.join("\n") + "\n"
+  expect error_in(mixed) == error_in(plain)
+  expect error_in(mixed + "bogus") == error_in(plain + "bogus")
+  if error_in(plain) == "no error" {
+    expect parse(mixed) == parse(plain)
+    expect error_in(mixed + "bogus").starts_with("line {lines.size + 1}: ")
+  }
+}
+
 test "no word makes the reader panic" (word: Text) {
   for start in ["jitter", "loss", "quorums fast 2 classic", "down v1 from", "rate ann", ""] {
     for unit in ["", "ms", "s", "%"] { _ = error_in("{nodes}{start} {word}{unit}") }
