@@ -33,6 +33,7 @@
 15. No verdict favors the way that gave up on more proposals.
 16. Where there are rates, a client without one never changes which rates the table tries for a given
     coordinator.
+17. A scenario reads the same whichever line endings it has.
 
 ## Other rules
 - A schedule doesn't name slots. A client uses the one after all that it has used or heard of.

@@ -142,7 +142,9 @@ or more at that size.
 ## Scenarios
 
 A scenario has one statement on each line, and a line that begins with `#` is a comment. A time
-looks like `38ms` or `1.5s`. Declare a node above the lines that name it.
+looks like `38ms` or `1.5s`. Declare a node above the lines that name it. A line ends at a line feed,
+a carriage return, or a carriage return and then a line feed, which count as one. A refusal's line
+number counts them all.
 
 | Line | Meaning |
 |-|-|
@@ -279,6 +281,7 @@ Each message is also checked to be going to a kind of node that acts on it.
   coordinator. On random networks, the rates are compared with and without those clients.
 - A plan's words, including its lines for the offices that were left out and for later outages.
 - The same scenario and options give the same report.
+- A scenario reads the same whichever line endings it has.
 - Reading scenarios, and the network's timing. The timeout that a refusal offers is the shortest that's
   accepted.
 - Schedules with tens of thousands of proposals and outages take seconds, and so does the sample with a

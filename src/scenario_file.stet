@@ -36,8 +36,10 @@ pub fn parse(text: Str) -> Scenario {
   claim if succeeds { result.timeout * 100 >= result.longest_round_trip() }
   claim if succeeds { pacing.is_in_range(result.timeout, result.patience) }
 
+  // `lines` doesn't split at a carriage return that's by itself.
+  with_line_feeds = text.replace("\r\n", "\n").replace("\r", "\n")
   var draft = Draft {}
-  for index, line in text.lines() {
+  for index, line in with_line_feeds.lines() {
     if line.is_blank() or line.trim().starts_with("#") { continue }
     draft.add_line(line.words().list()) catch e { fail invalid("line {index + 1}: {e.message}") }
   }
