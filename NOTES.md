@@ -1,13 +1,7 @@
 # Notes
 
 ## Open questions
-- Is it enough that an urgent proposal goes first only when any value is safe? The ticket asks for it
-  whenever the reports show a vote for one. But if they leave room for another to have won the fast
-  round, or show a vote in an earlier classic round, that value may already be decided, and picking the
-  urgent one would break rules 1 and 2. There the coordinator keeps that value, with the same reasoning
-  as before, and the urgent proposal tries the next slot. So an emergency stop can still lose slots.
-  In the sample, mira's second proposal goes first with coordinated recovery, but not with classic
-  recovery, which goes by the promises alone.
+None.
 
 ## Rules that must always hold
 1. Each slot decides at most one value, and no node ever learns another.
@@ -45,10 +39,13 @@
 - A client or the coordinator knows a decision as soon as it has had a quorum's votes of any one round.
 - Coordinated recovery reuses the votes that were heard when the round opened. If those are too few, it
   waits for promises, and not for more votes.
-- Classic recovery goes by the promises alone, so it may keep a value that the split had ruled out.
+- Classic recovery goes by the promises alone, so it may keep a value that the split had ruled out, even
+  against an urgent proposal.
 - When any value is safe, recovery picks the one with the most reported votes, among the urgent ones if
   any has a reported vote. A tie goes to the first voter's. With no votes, it picks the value that
   prompted the round: that of the client that timed out, or of the vote that showed the split.
+- An urgent proposal goes first only where any value is safe, as the owner has decided. Elsewhere the
+  coordinator keeps the value that may have won, and the urgent proposal tries the next slot.
 - An urgent proposal with no reported vote gets no preference, even if its client's timeout opened the
   round.
 - Urgency is part of a proposal, so a coordinator that has crashed still knows an urgent one by its votes.
@@ -78,5 +75,5 @@
 - A rate goes by its value, as a time does, so `2.5000` is accepted and `2.5001` isn't.
 - A timeout of 0ms is refused as too short, even where messages take no time. There the message offers
   `0.001ms`.
-- A name or a value with control characters is refused. In a value, each run of white space becomes one
-  space.
+- A name or a value with control characters is refused. In a value, each run of ASCII white space
+  becomes one space. Other spaces, such as a no-break space, stay as they are.

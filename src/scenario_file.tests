@@ -51,6 +51,11 @@ test "proposals and outages name their nodes" {
   expect scenario.outages[1] == Outage { node: :coordinator, from: 0s, until: 2s }
 }
 
+test "only ASCII white space is collapsed in a value" {
+  expect parse(nodes + "propose 0ms ann a \t b\u{a0}\u{a0}c\u{3000}\u{3000}d").proposals[0].text
+    == "a b\u{a0}\u{a0}c\u{3000}\u{3000}d"
+}
+
 test "urgent proposals are numbered with the others, in the order of their lines" {
   lines = "propose 2s ann urgent care\nurgent 3s ann freeze  deploys\npropose 1s ann tea"
   expect parse(nodes + lines).proposals == [
