@@ -66,7 +66,7 @@ None.
 - A random schedule starts at 0ms. An outage that begins after its last proposal is sent is counted as
   later, even if it catches a proposal that's still waiting.
 - The rising rates are round numbers, so they may stop short of either end. They can pass five in each
-  round trip by a little, as a fifth of a round trip is rounded down to whole microseconds. Those runs draw
+  round trip by a little, as a fifth of a round trip is rounded down to whole microseconds. Their runs draw
   on the clients in proportion to their rates, or on all alike if there are none. They have the
   scenario's jitter and loss, but not its outages. In a plan, the round trip is the best fast setup's,
   and the best leader has the timeout and patience of its own office.

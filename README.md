@@ -47,10 +47,10 @@ The means leave out any proposal that either way gave up on. So where the two ga
 numbers, the verdict names the one that gave up on fewer, in place of the quicker one. That's
 `Fewer given up: leader.` after the schedule's means, and `fewer given up: leader` in a row.
 
-The rising rates run from about one proposal in 100 of the longest round trip to about five in each. Here
-a round trip under 0.05ms counts as 0.05ms, so they never pass 100,000 per second. If there are `rate`
-lines, clients without one don't count towards that round trip, in a report or a plan. They still count
-for the default timeout and the shortest that's accepted.
+The rising rates run from about one proposal in 100 round trips to about five in each. That's the longest
+round trip, and one under 0.05ms counts as 0.05ms, so they never pass 100,000 per second. If there are
+`rate` lines, clients without one don't count towards that round trip, in a report or a plan. They still
+count for the default timeout and the shortest that's accepted.
 
 | Option | Effect |
 |-|-|
@@ -223,8 +223,8 @@ src/latency.stet. The proofs stop there, so turning them into text is only teste
 - A slot is split exactly when two or more proposals had fast votes, and none had a fast quorum.
 - Given each proposal's latency, the mean (in whole microseconds) and the p95 (the shortest time that
   covers 95%) are right. They cover just the proposals that won both ways, and the rest are counted.
-- No verdict favors the way that gave up on more proposals. If the numbers differ, any verdict names the
-  way that gave up on fewer. A plan's verdict follows the same rule, given the two rows that it compares.
+- Given two runs, or two rows of a plan, the verdict never favors the way that gave up on more proposals.
+  If the numbers differ, any verdict names the way that gave up on fewer.
 
 These hold of a plan before it's turned into text: see src/plan.stet and src/setups.stet, `score` in
 src/latency.stet, and `random_schedule` in src/contention.stet. That each row's figures come from the
@@ -236,15 +236,17 @@ right run is only tested.
   longest round trip with the coordinator there.
 - The setups are best first, ties included, and the two that are compared are the best of their kinds.
 - Given how each proposal fared, a row's count of those given up, its mean and its p95 are right.
-- Given the traffic, the outages that are counted as later are just those that begin after every proposal.
+- Given the traffic of a plan with rates, it counts as later just the outages that begin after every
+  proposal is sent.
 - A plan for an accepted scenario is refused exactly when there's no traffic, or `--survive` is half of
   the voters or more.
 - If there are rates, a random schedule never draws a client without one.
 
-This holds of the rates that are chosen for the table: see `mean_gaps` in src/contention.stet. That they
-span the whole range is only tested.
+This holds of the rising rates that are chosen for a round trip: see `mean_gaps` in src/contention.stet.
+Finding that round trip is only tested, and so is that the rates span their whole range.
 
-- None is over 100,000 per second, or under one proposal in 100 round trips of at least 0.05ms.
+- None is over 100,000 per second, or under one proposal in 100 round trips, where a round trip counts as
+  at least 0.05ms.
 
 ## What's checked as it runs
 
