@@ -1,6 +1,4 @@
-import ./outcome { Win }
-
-fn won_after(latency: Duration) -> Outcome { Outcome { win: Win { slot: 0, latency } } }
+import ./worlds { won_after }
 
 expect summarize(List.filled_by(100, at => (100 - at) * 1ms))
   == Summary { mean: 50500us, p95: 95ms }

@@ -1,5 +1,5 @@
 import ./latency { Comparison, Summary }
-import ./outcome { Win }
+import ./worlds { won_after }
 
 test "the table of contention says what its figures leave out" {
   fast = Summary { mean: 60ms, p95: 190ms }
@@ -24,8 +24,6 @@ test "the table of contention says what its figures leave out" {
 
     """
 }
-
-fn won_after(latency: Duration) -> Outcome { Outcome { win: Win { slot: 0, latency } } }
 
 fn quicker(fast: Duration, leader: Duration) -> Text {
   both = latency.compare([won_after(fast)], [won_after(leader)]) else panic("it won both ways")

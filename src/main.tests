@@ -1,21 +1,11 @@
 // These tests run the real main on a simulated machine.
 import server/scenarios { CommandResult, run_command, write_file }
-import ./worlds { collision, far_voter, three_cities, three_offices, two_coasts }
-
-const offices: Str = embed "../scenarios/offices.txt"
-
-fn with_tool(scene: fn()) {
-  scenarios.run(main, autostart: false, files: [("coasts", two_coasts + collision)], scene)
-}
-
-// Returns the report's last table.
-fn rising_rates(options: Str, scenario: Str) -> Text {
-  output = run_command(options, input: scenario).stdout
-  output.split_text("\n\n").last() else panic("a split has at least one part")
-}
+import ./command { rising_columns, rising_rates, with_tool }
+import ./worlds { collision, far_voter, sample, three_cities, three_offices, two_coasts }
 
 test "a scenario comes from a file or from standard input" with scenarios {
   with_tool(() => {
+    write_file("coasts", two_coasts + collision)
     result = run_command("coasts")
     expect result.exit_code == 0 and result.stdout.contains("Slot 1: #2 wins in the fast round")
     expect run_command("", input: two_coasts + collision) == result
@@ -24,7 +14,7 @@ test "a scenario comes from a file or from standard input" with scenarios {
 
 test "each proposal is compared with a leader's handling of it" with scenarios {
   with_tool(() => {
-    output = run_command("coasts --brief").stdout
+    output = run_command("--brief", input: two_coasts + collision).stdout
     expect not output.contains("Slot 0")
     expect output.contains("""
       Latency of the schedule, until each client knows that it has won:
@@ -95,7 +85,7 @@ test "the report says which settings it used" with scenarios {
 
 test "recovery can be coordinated" with scenarios {
   with_tool(() => {
-    expect run_command("coasts --recovery coordinated").stdout
+    expect run_command("--recovery coordinated", input: two_coasts + collision).stdout
       .contains("At 40.0ms the coordinator picks #1")
   })
 }
@@ -104,7 +94,7 @@ test "recovery can be coordinated" with scenarios {
 // and the leader's third vote comes by way of Oregon, at 34 + 60 + 35.
 test "each client's lone proposal has its own figures" with scenarios {
   with_tool(() => {
-    expect run_command("--samples 1", input: offices).stdout.contains("""
+    expect run_command("--samples 1", input: sample).stdout.contains("""
       Latency of a lone proposal, with no jitter, loss or outage:
         Client               Fast   Leader           Quicker
         vera in virginia  148.0ms  129.0ms  leader by 19.0ms
@@ -157,8 +147,8 @@ test "the rising rates get the recovery that was asked for" with scenarios {
 
 test "slots that only timed out aren't split" with scenarios {
   with_tool(() => {
-    expect rising_rates("--samples 200", offices + "timeout 100ms").lines()[2].words().list()[..3]
-      == ["0.05", "0.0%", "56.5%"]
+    output = run_command("--samples 200", input: sample + "timeout 100ms").stdout
+    expect rising_columns(output, 0, 3)[0] == "0.05 0.0% 56.5%"
   })
 }
 
@@ -166,7 +156,7 @@ test "where no client times out, the slots that split are those that were recove
     with scenarios {
   set_time_limit(120s)
   with_tool(() => {
-    expect rising_rates("--samples 200", offices + "timeout 1s") == """
+    expect rising_rates("--samples 200", sample + "timeout 1s") == """
       Latency as contention grows, with 200 proposals at random times in each row:
         Per second  Slots split  Slots recovered  Fast mean       p95  Leader mean      p95            Quicker
         0.05               0.0%             0.0%    144.3ms   190.9ms      156.3ms  214.9ms     fast by 12.0ms
@@ -204,8 +194,9 @@ test "in one office, the rising rates reach heavy contention" with scenarios {
   )
   office = "voter v0 o0\nvoter v1 o0\nvoter v2 o0\nclient c0 o0\ncoordinator o0\nrate c0 1\n"
   with_tool(() => {
-    table = rising_rates("--brief --samples 1", "{office}{lines}\npropose 0ms c0 p1")
-    expect table.lines()[2..].map(row => row.words().list()[0]).join(" ") == rates
+    input = "{office}{lines}\npropose 0ms c0 p1"
+    output = run_command("--brief --samples 1", input: input).stdout
+    expect rising_columns(output, 0, 1).join(" ") == rates
   })
 }
 
@@ -251,7 +242,7 @@ test "each failure has its exit code, and prints no report" with scenarios {
       == CommandResult { exit_code: 1, stderr: "fastvotes: the scenario isn't UTF-8\n" }
     expect run_command("x")
       == CommandResult { exit_code: 2, stderr: "fastvotes: \"x\": no such file or folder\n" }
-    expect run_command("coasts --recovery never").exit_code == 2
+    expect run_command("--recovery never", input: two_coasts + collision).exit_code == 2
   })
 }
 
@@ -314,8 +305,8 @@ test "a client that asks less often gives up at its first timeout after its pati
 
 test "a tiny timeout is refused, with the shortest that would do" with scenarios {
   (input, shortest) = each(
-    (offices + "timeout 0.1ms", "2.28ms"),
-    (offices + "timeout 0ms", "2.28ms"),
+    (sample + "timeout 0.1ms", "2.28ms"),
+    (sample + "timeout 0ms", "2.28ms"),
     (three_offices + "timeout 0.999ms", "1ms"),
     (three_offices + "timeout 1ms\njitter 5ms", "1.1ms"),
   )
@@ -379,12 +370,12 @@ test "an urgent line with no value is refused" with scenarios {
 }
 
 test "a carriage return ends a proposal or a comment" with scenarios {
-  (network, some(schedule)) = offices.cut_text("# One proposal") else panic("it has that comment")
+  (network, some(schedule)) = sample.cut_text("# One proposal") else panic("it has that comment")
   with_tool(() => {
     result =
       run_command("--samples 1", input: "{network}# One proposal{schedule.replace("\n", "\r")}")
     expect result.stdout.contains("Quicker: leader by 220.4ms.")
-    expect result == run_command("--samples 1", input: offices)
+    expect result == run_command("--samples 1", input: sample)
   })
 }
 

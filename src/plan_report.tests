@@ -1,15 +1,10 @@
 // These tests run the real main with --plan, on a simulated machine.
 import server/scenarios { CommandResult, run_command }
-import ./main
-import ./worlds { collision, three_cities, three_offices, two_coasts }
-
-const offices: Str = embed "../scenarios/offices.txt"
-const traffic: Str = embed "../scenarios/traffic.txt"
-
-fn with_tool(scene: fn()) { scenarios.run(main.main, autostart: false, scene) }
+import ./command { rising_columns, with_tool }
+import ./worlds { collision, sample, sample_with_rates, three_cities, three_offices, two_coasts }
 
 test "a plan isn't narrowed by the scenario's quorums or the report's options" with scenarios {
-  input = offices + "quorums fast 5 classic 5"
+  input = sample + "quorums fast 5 classic 5"
   with_tool(() => {
     expect run_command("--plan --seed 7 --recovery coordinated --brief", input: input).stdout == """
       Setups for 6 proposals, best first:
@@ -125,7 +120,7 @@ test "a leader can give up fewer" with scenarios {
 // From the delays, these take 120, 122, 148 and 186ms the fast way. Through the best leader, in
 // Virginia, they take 129, 129, 158 and 188ms.
 test "a fast setup can be quicker than every leader" with scenarios {
-  input = offices.replace("propose", "#").replace("jitter", "#")
+  input = sample.replace("propose", "#").replace("jitter", "#")
     + "propose 0s omar a\npropose 1s dara b\npropose 2s taro c\npropose 3s mira d"
   with_tool(() => {
     expect run_command("--plan", input: input).stdout.ends_with("  Quicker: fast by 7.0ms.\n")
@@ -134,10 +129,10 @@ test "a fast setup can be quicker than every leader" with scenarios {
 
 test "by default, a plan survives as many voters down as a majority does" with scenarios {
   with_tool(() => {
-    usual = run_command("--plan", input: offices)
-    expect run_command("--plan --survive 2", input: offices) == usual
+    usual = run_command("--plan", input: sample)
+    expect run_command("--plan --survive 2", input: sample) == usual
     expect not usual.stdout.contains("quorums 3 and 5")
-    expect run_command("--plan --survive 0", input: offices).stdout.count("quorums 3 and 5") == 10
+    expect run_command("--plan --survive 0", input: sample).stdout.count("quorums 3 and 5") == 10
   })
 }
 
@@ -244,8 +239,8 @@ test "outages that the traffic doesn't reach add a line, and change nothing else
   outages = "down virginia from 3600s\ndown oregon from 3600s"
   line = "  Outages that begin after the last proposal is sent: 2.\n"
   with_tool(() => {
-    calm = run_command("--plan --samples 10", input: traffic).stdout
-    expect run_command("--plan --samples 10", input: traffic + outages).stdout
+    calm = run_command("--plan --samples 10", input: sample_with_rates).stdout
+    expect run_command("--plan --samples 10", input: sample_with_rates + outages).stdout
       == calm.replace("  Quicker: ", "{line}  Quicker: ")
   })
 }
@@ -284,16 +279,10 @@ test "the title has the sum of the rates" with scenarios {
   })
 }
 
-// The columns from `from` up to `to`, in each row of the last table.
-fn rising_columns(output: Str, from: Int, to: Int) -> List<Text> {
-  table = output.split_text("\n\n").last() else panic("a split has at least one part")
-  table.lines()[2..].map(line => line.words().list()[from..to].join(" "))
-}
-
 // The best two are in different offices, and neither is in the scenario's own.
 test "the rising rates are those of the reports for the best fast setup and the best leader"
     with scenarios {
-  input = offices + "loss 2%\nrate taro 3\nrate mira 1\nrate omar 2\n"
+  input = sample + "loss 2%\nrate taro 3\nrate mira 1\nrate omar 2\n"
   options = "--samples 30 --seed 4"
   with_tool(() => {
     planned = run_command("--plan --survive 0 {options}", input: input).stdout

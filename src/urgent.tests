@@ -1,10 +1,7 @@
 // These tests run the real main on scenarios with urgent proposals, on a simulated machine.
 import server/scenarios { run_command }
-import ./main
-
-const offices: Str = embed "../scenarios/offices.txt"
-
-fn with_tool(scene: fn()) { scenarios.run(main.main, autostart: false, scene) }
+import ./command { with_tool }
+import ./worlds { sample }
 
 // A report's lines on who proposed, what the coordinator picked and why, and how each one fared.
 fn outline(options: Str, input: Str) -> Text {
@@ -275,7 +272,7 @@ test "in the sample, mira's second proposal goes first where that's safe" with s
     ("--recovery coordinated", "#6 from mira  3010.0ms           0  197.1ms  194.7ms"),
     ("--recovery classic", "#6 from mira  3010.0ms           2  583.3ms  194.7ms"),
   )
-  input = offices.replace("propose 3010ms", "urgent 3010ms")
+  input = sample.replace("propose 3010ms", "urgent 3010ms")
   with_tool(() => {
     expect run_command("--samples 1 {options}", input: input).stdout.contains(row)
   })
@@ -289,7 +286,7 @@ fn random_part(options: Str, input: Str) -> Text {
 
 test "random schedules have no urgent proposals, in a report or in a plan" with scenarios {
   options = each("", "--plan")
-  plain = offices + "rate taro 5\nrate dara 5\nrate mira 5"
+  plain = sample + "rate taro 5\nrate dara 5\nrate mira 5"
   urgent = plain.replace("propose 1005ms", "urgent 1005ms").replace("propose 3", "urgent 3")
   with_tool(() => {
     expected = random_part(options, plain)

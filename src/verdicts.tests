@@ -1,29 +1,18 @@
 // These tests run the real main on scenarios where a way gives up, on a simulated machine.
 import server/scenarios { run_command }
-import ./main
-import ./worlds { three_offices }
-
-const offices: Str = embed "../scenarios/offices.txt"
-const traffic: Str = embed "../scenarios/traffic.txt"
-
-fn with_tool(scene: fn()) { scenarios.run(main.main, autostart: false, scene) }
-
-// The last cell in each of the nine rows of the rising rates.
-fn rising_verdicts(output: Str) -> List<Text> {
-  table = output.split_text("\n\n").last() else panic("a split has at least one part")
-  table.lines()[2..11].map(line => line.words().list()[7..].join(" "))
-}
+import ./command { rising_columns, with_tool }
+import ./worlds { sample, sample_with_rates, three_offices }
 
 // Fast gives up on five of the six. At the three highest rates, it gives up on 8, 11 and 14.
 test "a way that gave up on more isn't called quicker" with scenarios {
   with_tool(() => {
-    output = run_command("--brief --samples 20", input: offices + "patience 10ms").stdout
+    output = run_command("--brief --samples 20", input: sample + "patience 10ms").stdout
     expect output.contains(
       "  Mean of those that won both ways: fast 188.9ms, leader 192.6ms. Fewer given up: leader.\n"
     )
-    verdicts = rising_verdicts(output)
+    verdicts = rising_columns(output, 7, 8)
     expect verdicts[5] == "fast by 1.6ms"
-    expect verdicts[6..].all(verdict => verdict == "fewer given up: leader")
+    expect verdicts[6..9].all(verdict => verdict == "fewer given up: leader")
   })
 }
 
@@ -31,10 +20,10 @@ test "a way that gave up on more isn't called quicker" with scenarios {
 test "a plan's rising rates go by what was given up, too" with scenarios {
   set_time_limit(120s)
   with_tool(() => {
-    output = run_command("--plan --samples 100", input: traffic + "patience 10ms").stdout
-    verdicts = rising_verdicts(output)
+    output = run_command("--plan --samples 100", input: sample_with_rates + "patience 10ms").stdout
+    verdicts = rising_columns(output, 7, 8)
     expect verdicts[3] == "leader by 53.5ms"
-    expect verdicts[4..].all(verdict => verdict == "fewer given up: leader")
+    expect verdicts[4..9].all(verdict => verdict == "fewer given up: leader")
   })
 }
 

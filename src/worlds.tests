@@ -1,10 +1,13 @@
 // Scenarios and checks that several tests share.
 import random
 import ./messages { Value, Vote }
-import ./outcome { Run }
+import ./outcome { Outcome, Run, Win }
 import ./scenario { Outage, Scenario }
 import ./scenario_file
 import ./slot { Slot }
+
+pub const sample: Str = embed "../scenarios/offices.txt"
+pub const sample_with_rates: Str = embed "../scenarios/traffic.txt"
 
 // Each client is 0ms from two of the four voters, so proposals at the same time split them evenly.
 // Both kinds of quorum are 3.
@@ -64,6 +67,8 @@ pub const three_cities = """
   delay boston delhi 70ms
 
   """
+
+pub fn won_after(latency: Duration) -> Outcome { Outcome { win: Win { slot: 0, latency } } }
 
 pub fn latencies(run: Run) -> List<Duration?> { run.outcomes.map(outcome => outcome.win?.latency) }
 
