@@ -246,6 +246,17 @@ test "each failure has its exit code, and prints no report" with scenarios {
   })
 }
 
+test "a majority is too small a fast quorum for five voters" with scenarios {
+  voters = List.filled_by(5, id => "voter v{id} o0\n").join("")
+  with_tool(() => {
+    result =
+      run_command("", input: voters + "client c0 o0\ncoordinator o0\nquorums fast 3 classic 3\n")
+    expect result.exit_code == 1
+      and result.stdout == ""
+      and result.stderr.contains("share no voter")
+  })
+}
+
 test "an office with no node changes nothing" with scenarios {
   input = two_coasts + collision + "loss 10%\n"
   spare = "delay spare east 900ms\ndelay spare west 900ms\ndelay spare hub 900ms"

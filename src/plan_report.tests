@@ -109,6 +109,41 @@ test "a setup that won nothing has no times, and offices are left out in the ord
   })
 }
 
+// In o2, the default patience is long enough to outlast the outages.
+test "a leader can win where no fast setup does" with scenarios {
+  input = """
+    voter v0 o0
+    voter v1 o1
+    voter v2 o1
+    client c0 o0
+    coordinator o0
+    delay o0 o1 20ms
+    delay o0 o2 4000ms
+    delay o1 o2 4000ms
+    down v1 from 0ms until 70000ms
+    down v2 from 0ms until 70000ms
+    propose 0ms c0 p1
+    """
+  expected = """
+    Setups for 1 proposal, best first:
+      Setup                                              Gave up       Mean        p95
+      leader in o2                                             0  72028.0ms  72028.0ms
+      leader in o0                                             1
+      leader in o1                                             1
+      fast in o0, quorums 3 and 2, classic recovery            1
+      fast in o0, quorums 3 and 2, coordinated recovery        1
+      fast in o1, quorums 3 and 2, classic recovery            1
+      fast in o1, quorums 3 and 2, coordinated recovery        1
+      fast in o2, quorums 3 and 2, classic recovery            1
+      fast in o2, quorums 3 and 2, coordinated recovery        1
+      Fewer given up: leader.
+
+    """
+  with_tool(() => {
+    expect run_command("--plan", input: input).stdout == expected
+  })
+}
+
 // A fast quorum needs the voter that's down, and clients give up before they call for recovery.
 test "a leader can give up fewer" with scenarios {
   input = three_cities + "coordinator paris\ndown v2 from 0s\npatience 1ms\n" + collision
@@ -193,6 +228,54 @@ test "rates take the place of the schedule, and an office with no node is tried"
     """
   with_tool(() => {
     expect run_command("--plan --samples 50", input: input).stdout == expected
+  })
+}
+
+test "a seed picks a plan's traffic, its jitter and its losses" with scenarios {
+  input = """
+    voter v0 o0
+    voter v1 o1
+    voter v2 o2
+    client c0 o0
+    client c1 o1
+    client c2 o2
+    coordinator o2
+    delay o0 o1 20ms
+    delay o0 o2 50ms
+    delay o1 o2 40ms
+    jitter 4ms
+    loss 5%
+    rate c0 2.5
+    rate c2 0.75
+    """
+  expected = """
+    Setups for 40 proposals at 3.25 per second, best first:
+      Setup                                              Gave up     Mean      p95
+      leader in o0                                             0   66.7ms  108.8ms
+      leader in o1                                             0   74.7ms  150.8ms
+      leader in o2                                             0  110.7ms  188.4ms
+      fast in o2, quorums 3 and 2, coordinated recovery        0  116.3ms  216.7ms
+      fast in o1, quorums 3 and 2, coordinated recovery        0  118.1ms  201.9ms
+      fast in o1, quorums 3 and 2, classic recovery            0  119.2ms  213.3ms
+      fast in o0, quorums 3 and 2, coordinated recovery        0  121.2ms  209.5ms
+      fast in o0, quorums 3 and 2, classic recovery            0  128.5ms  213.3ms
+      fast in o2, quorums 3 and 2, classic recovery            0  129.8ms  226.2ms
+      Quicker: leader by 49.6ms.
+
+    Latency as contention grows, with 40 proposals at random times in each row:
+      Per second  Slots split  Slots recovered  Fast mean      p95  Leader mean      p95           Quicker
+      0.1                0.0%            10.0%    113.8ms  198.4ms       71.0ms  155.7ms  leader by 42.8ms
+      0.2                0.0%            10.0%    113.8ms  198.4ms       68.2ms  115.6ms  leader by 45.6ms
+      0.5                0.0%            10.0%    113.8ms  198.4ms       68.2ms  115.6ms  leader by 45.6ms
+      1                  0.0%            15.0%    117.3ms  213.7ms       75.5ms  162.2ms  leader by 41.8ms
+      2                  2.5%            12.5%    116.7ms  210.7ms       69.4ms  152.8ms  leader by 47.3ms
+      5                  7.5%            25.0%    129.4ms  215.6ms       75.8ms  214.2ms  leader by 53.6ms
+      10                22.5%            30.0%    141.5ms  238.6ms       75.3ms  158.9ms  leader by 66.2ms
+      20                22.5%            30.0%    146.8ms  318.7ms       69.1ms  118.2ms  leader by 77.7ms
+
+    """
+  with_tool(() => {
+    expect run_command("--plan --samples 40 --seed 3", input: input).stdout == expected
   })
 }
 
