@@ -26,6 +26,7 @@ pub data Level {
 // How one proposal fares by itself on a perfect network: without a leader, and then with one.
 pub fn alone(scenario: Scenario, client: ClientId, mode: RecoveryMode) -> (Outcome, Outcome) {
   var quiet = with_schedule(scenario, [Proposal { at: 0ms, client, text: "" }])
+  quiet.given_timeout = scenario.timeout()  // The default would shrink without the jitter.
   quiet.jitter = 0ms
   quiet.loss = 0.0
   rng = random.new(0)  // Nothing is left to chance, so any seed will do.

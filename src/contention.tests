@@ -68,6 +68,13 @@ test "a lone proposal meets no faults" {
   expect fast.win?.latency == 60ms and leader.win?.latency == 80ms
 }
 
+// The leader takes 30ms. The default timeout is 41ms, and would be 21ms without the jitter.
+test "a lone proposal keeps the timeout that allows for jitter" {
+  network = triangle.replace("timeout 1s", "patience 1ms")
+  expect alone(scenario_file.parse(network + "jitter 10ms"), 0, :classic).1.win?.latency == 30ms
+  expect alone(scenario_file.parse(network), 0, :classic).1.win is none
+}
+
 // How long after `asker` writes to the voters a client knows that `quorum` of them have voted. It
 // hears that from the voters or from the coordinator, whichever is sooner.
 fn time_to_learn(scenario: Scenario, asker: Node, quorum: Size, client: Node) -> Duration {
@@ -82,7 +89,7 @@ fn vote_arrivals(scenario: Scenario, asker: Node, to: Node) -> List<Duration> {
 }
 
 test "a lone proposal takes what its delays add up to" (seed: u32, mode: RecoveryMode) {
-  scenario = Scenario { ..worlds.stormy(seed), timeout: 1s }  // longer than any round trip
+  scenario = Scenario { ..worlds.stormy(seed), given_timeout: 1s }  // longer than any round trip
   majority = scenario.voters.size / 2 + 1
   for id in 0..scenario.clients.size {
     client = Node.client(id)

@@ -15,6 +15,8 @@ data Attempt { value: Value, slot: SlotId, since: Duration }
 
 type FastRun {
   scenario: read Scenario,
+  timeout: Duration,  // This and the patience are the scenario's, worked out once for the run.
+  patience: Duration,
   cluster: Cluster<Timer>,
   clients: List<Client>,
   latest_slots: Map<Value, SlotId> = Map(),  // of the proposals that have started
@@ -38,6 +40,8 @@ pub fn run(scenario: Scenario, mode: RecoveryMode, take rng: random.Rng) -> Run 
 
   var world = FastRun {
     scenario,
+    timeout: scenario.timeout(),
+    patience: scenario.patience(),
     cluster: Cluster(scenario, mode, rng),
     clients: List.filled(scenario.clients.size, Client()),
     outcomes: List.filled(scenario.proposals.size, Outcome {}),
@@ -81,7 +85,7 @@ fn FastRun.propose(edit self, value: Value) {
 fn FastRun.ask_voters(edit self, attempt: Attempt) {
   client = @scenario.proposals[attempt.value].client
   @cluster.send_to_voters(attempt.slot, :propose(attempt.value), :client(client))
-  timeout = pacing.next_timeout(@scenario.timeout, @cluster.now() - attempt.since)
+  timeout = pacing.next_timeout(@timeout, @cluster.now() - attempt.since)
   @cluster.schedule(@cluster.now() + timeout, :timeout(attempt))
 }
 
@@ -89,7 +93,7 @@ fn FastRun.time_out(edit self, attempt: Attempt) {
   client = @scenario.proposals[attempt.value].client
   if not @clients[client].is_waiting_on(attempt.slot) { return }
 
-  if @cluster.now() - attempt.since >= @scenario.patience {
+  if @cluster.now() - attempt.since >= @patience {
     @clients[client].give_up(attempt.slot)
   } else {
     @ask_voters(attempt)

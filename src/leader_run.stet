@@ -17,6 +17,8 @@ type Event = start(Value) | timeout(Value) | reaches_leader(Value)
 
 type LeaderRun {
   scenario: read Scenario,
+  timeout: Duration,  // This and the patience are the scenario's, worked out once for the run.
+  patience: Duration,
   cluster: Cluster<Event>,
   waiting: Set<Value> = Set(),
   assigned: Map<Value, SlotId> = Map(),  // This survives the leader's crashes.
@@ -32,6 +34,8 @@ pub fn run(scenario: Scenario, take rng: random.Rng) -> Run {
   with_majority = Scenario { ..scenario, quorums: Quorums.usual(scenario.voters.size) }
   var world = LeaderRun {
     scenario,
+    timeout: scenario.timeout(),
+    patience: scenario.patience(),
     cluster: Cluster(with_majority, :classic, rng),
     outcomes: List.filled(scenario.proposals.size, Outcome {}),
   }
@@ -58,12 +62,12 @@ fn LeaderRun.ask_leader(edit self, value: Value) {
     :coordinator,
     :reaches_leader(value),
   )
-  timeout = pacing.next_timeout(@scenario.timeout, @waited(value))
+  timeout = pacing.next_timeout(@timeout, @waited(value))
   @cluster.schedule(@cluster.now() + timeout, :timeout(value))
 }
 
 fn LeaderRun.time_out(edit self, value: Value) {
-  if @waited(value) >= @scenario.patience { @waiting.swap_remove(value) }
+  if @waited(value) >= @patience { @waiting.swap_remove(value) }
   if @waiting.has(value) { @ask_leader(value) }
 }
 

@@ -26,8 +26,8 @@ fn expect_latency(timeout: Int, patience: Int, voter_back_after: Int, latency: D
   start = 7s
   scenario = Scenario {
     ..scenario_file.parse("voter v o\nclient c o\ncoordinator o"),
-    timeout: timeout * 1us,
-    patience: patience * 1us,
+    given_timeout: timeout * 1us,
+    given_patience: patience * 1us,
     outages: [Outage { node: :voter(0), from: 0ms, until: start + voter_back_after * 1us }],
     proposals: [Proposal { at: start, client: 0, text: "x" }],
   }

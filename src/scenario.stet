@@ -18,6 +18,8 @@ pub data Member { name: Text, office: OfficeId }
 pub data Proposal { at: Duration, client: ClientId, text: Text, is_urgent: Bool = false }
 pub data Outage { node: Node, from: Duration, until: Duration? }
 
+// It holds only what the user gave, or a fixed default. What follows from the coordinator's office
+// is never stored, so it can't go stale: see `timeout` and `patience`.
 pub data Scenario {
   voters: List<Member>,
   clients: List<Member>,
@@ -30,27 +32,36 @@ pub data Scenario {
   outages: List<Outage>,
   given_timeout: Duration?,
   given_patience: Patience?,
-  timeout: Duration,   // how long a client waits before it asks again, until pacing slows it
-  patience: Duration,  // how long a client keeps asking about one slot
   proposals: List<Proposal>,
   rates: Map<ClientId, Rate>,
 }
 
 pub data TimeoutTooShort { shortest: Duration }
 
-// A timeout or a patience that wasn't given depends on where the coordinator is.
+// How long a client waits before it asks again, until pacing slows it. By default, it never times
+// out on a fast round that's going well.
+pub fn Scenario.timeout(self) -> Duration { @given_timeout else (@longest_round_trip() + 1ms) }
+
+// How long a client keeps asking about one slot.
+pub fn Scenario.patience(self) -> Duration {
+  @given_patience else max(default_patience, @timeout() * 10)
+}
+
+pub fn Scenario.check_timeout(self) {
+  claim if succeeds { @timeout() * 100 >= @longest_round_trip() }
+  claim if succeeds { pacing.is_in_range(@timeout(), @patience()) }
+
+  shortest = pacing.shortest_timeout(@longest_round_trip())
+  if @timeout() < shortest { fail TimeoutTooShort { shortest } }
+}
+
+// A timeout that was given may be too short for the new office.
 pub fn Scenario.with_coordinator_in(self, office: OfficeId) -> Scenario {
-  claim if succeeds { result.timeout * 100 >= result.longest_round_trip() }
-  claim if succeeds { pacing.is_in_range(result.timeout, result.patience) }
+  claim if succeeds { result.timeout() * 100 >= result.longest_round_trip() }
+  claim if succeeds { pacing.is_in_range(result.timeout(), result.patience()) }
 
-  var moved = Scenario { ..self, coordinator: office }
-
-  // By default, a client never times out on a fast round that's going well.
-  moved.timeout = @given_timeout else (moved.longest_round_trip() + 1ms)
-  moved.patience = @given_patience else max(default_patience, moved.timeout * 10)
-
-  shortest = pacing.shortest_timeout(moved.longest_round_trip())
-  if moved.timeout < shortest { fail TimeoutTooShort { shortest } }
+  moved = Scenario { ..self, coordinator: office }
+  moved.check_timeout()
   moved
 }
 

@@ -12,7 +12,7 @@ test "a default timeout or patience moves with the coordinator, and a given one 
   )
   at_home = scenario_file.parse(remote + lines)
   moved = at_home.with_coordinator_in(1)
-  expect (moved.coordinator, moved.timeout, moved.patience) == (1, timeout, patience)
+  expect (moved.coordinator, moved.timeout(), moved.patience()) == (1, timeout, patience)
   expect moved.with_coordinator_in(0) == at_home
 }
 

@@ -33,8 +33,8 @@ type Draft {
 }
 
 pub fn parse(text: Str) -> Scenario {
-  claim if succeeds { result.timeout * 100 >= result.longest_round_trip() }
-  claim if succeeds { pacing.is_in_range(result.timeout, result.patience) }
+  claim if succeeds { result.timeout() * 100 >= result.longest_round_trip() }
+  claim if succeeds { pacing.is_in_range(result.timeout(), result.patience()) }
 
   // `lines` doesn't split at a carriage return that's by itself.
   with_line_feeds = text.replace("\r\n", "\n").replace("\r", "\n")
@@ -165,16 +165,16 @@ fn Draft.finish(take self) -> Scenario {
     outages: @outages,
     given_timeout: @timeout,
     given_patience: @patience,
-    timeout: 0ms,
-    patience: 0ms,
     proposals: @proposals,
     rates: @rates,
   }
 
-  scenario.with_coordinator_in(coordinator) catch e {
+  scenario.check_timeout() catch e {
     least = Milliseconds.units(e.shortest.micros()).text().without_trailing_zeros()
     fail invalid("the timeout is too short: with these delays, it has to be at least {least}ms")
   }
+
+  scenario
 }
 
 fn Draft.quorums(self) -> Quorums {

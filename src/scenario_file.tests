@@ -22,23 +22,23 @@ test "settings have defaults" {
   expect scenario.delay(:coordinator, :voter(1)) == 90500us
   expect scenario.delay(:coordinator, :voter(0)) == 0ms
   expect scenario.quorums == Quorums.usual(2)
-  expect (scenario.jitter, scenario.timeout, scenario.patience) == (0ms, 182ms, 60s)
+  expect (scenario.jitter, scenario.timeout(), scenario.patience()) == (0ms, 182ms, 60s)
 }
 
 test "the default timeout allows for jitter, and the default patience for the timeout" {
-  expect parse(nodes + "jitter 2ms").timeout == 186ms
-  expect parse(nodes + "timeout 7s").patience == 70s
+  expect parse(nodes + "jitter 2ms").timeout() == 186ms
+  expect parse(nodes + "timeout 7s").patience() == 70s
 }
 
 test "a client with no rate counts for the default timeout and the shortest one" {
   text = "voter v a\nclient near a\nclient far b\ncoordinator a\ndelay a b 100ms\nrate near 5\n"
-  expect parse(text).timeout == 201ms
+  expect parse(text).timeout() == 201ms
   expect error_in(text + "timeout 1.999ms").ends_with("it has to be at least 2ms")
 }
 
 test "settings can be given" {
   scenario = parse(nodes + "jitter 2ms\nloss 25%\ntimeout 1.5s\npatience 9s\ndelay oslo oslo 1ms")
-  expect (scenario.jitter, scenario.timeout, scenario.patience) == (2ms, 1500ms, 9s)
+  expect (scenario.jitter, scenario.timeout(), scenario.patience()) == (2ms, 1500ms, 9s)
   expect scenario.loss == 0.25
   expect scenario.delay(:coordinator, :voter(0)) == 1ms
 }
@@ -187,7 +187,7 @@ test "only the delays that messages take shape the timeout and the report" (seed
   }
 
   settings = Settings { recovery: :classic, seed, samples: 2, shows_slots: true }
-  expect parse(text).timeout == (2 * longest + 1) * 1ms
+  expect parse(text).timeout() == (2 * longest + 1) * 1ms
   expect report.write(parse(stretched), settings) == report.write(parse(text), settings)
 }
 
@@ -202,7 +202,7 @@ test "a timeout is accepted just when 100 of them cover the longest round trip" 
   expect not (offered.contains(".") and offered.ends_with("0ms"))
 
   round_trip = 2 * (delay + jitter)
-  shortest = parse(text + "timeout {offered}").timeout.micros()
+  shortest = parse(text + "timeout {offered}").timeout().micros()
   expect shortest > 0 and 100 * shortest >= round_trip
   expect shortest == 1 or 100 * (shortest - 1) < round_trip
   expect error_in(text + "timeout {in_ms(shortest - 1)}") == message

@@ -105,7 +105,7 @@ pub fn stormy(seed: u32) -> Scenario {
 // The same storm, but some outages never end, and clients soon give up.
 pub fn hopeless(seed: u32) -> Scenario {
   var scenario = stormy(seed), rng = random.stream(seed, 1)
-  scenario.patience = rng.between(1, 600) * 1ms
+  scenario.given_patience = rng.between(1, 600) * 1ms
   for edit outage in scenario.outages {
     if rng.chance(0.5) { outage.until = none }
   }
