@@ -4,7 +4,6 @@ import ./coordinator { RecoveryMode }
 import ./fast_run
 import ./latency { Comparison }
 import ./leader_run
-import ./outcome { Outcome }
 import ./scenario { PerSecond, Proposal, Scenario }
 import ./slot { ClientId }
 
@@ -21,16 +20,6 @@ pub data Level {
   split_slots: Int,
   recovered_slots: Int,
   latency: Comparison?,
-}
-
-// How one proposal fares by itself on a perfect network: without a leader, and then with one.
-pub fn alone(scenario: Scenario, client: ClientId, mode: RecoveryMode) -> (Outcome, Outcome) {
-  var quiet = with_schedule(scenario, [Proposal { at: 0ms, client, text: "" }])
-  quiet.given_timeout = scenario.timeout()  // The default would shrink without the jitter.
-  quiet.jitter = 0ms
-  quiet.loss = 0.0
-  rng = random.new(0)  // Nothing is left to chance, so any seed will do.
-  (fast_run.run(quiet, mode, rng).outcomes[0], leader_run.run(quiet, rng).outcomes[0])
 }
 
 // Every level has the same clients in the same order, so only the pace differs between them.

@@ -1,7 +1,6 @@
 import ./latency { Comparison, Summary }
 import ./scenario_file
-import ./slot { Node }
-import ./worlds { two_coasts }
+import ./worlds { triangle, two_coasts }
 
 expect mean_gaps(80ms) == [5s, 2s, 1s, 500ms, 200ms, 100ms, 50ms, 20ms]
 expect mean_gaps(0ms) == [5ms, 2ms, 1ms, 500us, 200us, 100us, 50us, 20us, 10us]
@@ -62,45 +61,6 @@ test "with rates, the table is the one for just the clients that have a rate" (s
     == mean_gaps(scenario_file.parse(network + proposers).longest_round_trip())
 }
 
-test "a lone proposal meets no faults" {
-  scenario = scenario_file.parse(two_coasts + "jitter 9ms\nloss 100%\ndown coordinator from 0ms")
-  (fast, leader) = alone(scenario, 0, :classic)
-  expect fast.win?.latency == 60ms and leader.win?.latency == 80ms
-}
-
-// The leader takes 30ms. The default timeout is 41ms, and would be 21ms without the jitter.
-test "a lone proposal keeps the timeout that allows for jitter" {
-  network = triangle.replace("timeout 1s", "patience 1ms")
-  expect alone(scenario_file.parse(network + "jitter 10ms"), 0, :classic).1.win?.latency == 30ms
-  expect alone(scenario_file.parse(network), 0, :classic).1.win is none
-}
-
-// How long after `asker` writes to the voters a client knows that `quorum` of them have voted. It
-// hears that from the voters or from the coordinator, whichever is sooner.
-fn time_to_learn(scenario: Scenario, asker: Node, quorum: Size, client: Node) -> Duration {
-  direct = vote_arrivals(scenario, asker, client)[quorum - 1]
-  relayed = vote_arrivals(scenario, asker, :coordinator)[quorum - 1]
-  min(direct, relayed + scenario.delay(:coordinator, client))
-}
-
-fn vote_arrivals(scenario: Scenario, asker: Node, to: Node) -> List<Duration> {
-  voters = List.filled_by(scenario.voters.size, id => Node.voter(id))
-  voters.map(voter => scenario.delay(asker, voter) + scenario.delay(voter, to)).sorted()
-}
-
-test "a lone proposal takes what its delays add up to" (seed: u32, mode: RecoveryMode) {
-  scenario = Scenario { ..worlds.stormy(seed), given_timeout: 1s }  // longer than any round trip
-  majority = scenario.voters.size / 2 + 1
-  for id in 0..scenario.clients.size {
-    client = Node.client(id)
-    (fast, leader) = alone(scenario, id, mode)
-    expect fast.win?.latency == time_to_learn(scenario, client, scenario.quorums.fast, client)
-    expect leader.win?.latency
-      == scenario.delay(client, :coordinator)
-        + time_to_learn(scenario, :coordinator, majority, client)
-  }
-}
-
 test "a random schedule keeps its pace, and shares it among the clients" {
   proposals = random_schedule(scenario_file.parse(two_coasts), 10ms, 1000, 1)
   expect 9s < proposals[999].at < 11s
@@ -154,18 +114,6 @@ test "contention slows the fast path, and not the leader" {
   expect busiest.latency is some(busy) and busy.fast.mean > 80ms
   expect busiest.recovered_slots > 10 * quietest.recovered_slots
 }
-
-// Nothing collides here. The fast path takes two hops, and the leader three.
-const triangle = """
-  voter v a
-  client ann b
-  coordinator c
-  delay a b 10ms
-  delay b c 10ms
-  delay c a 10ms
-  timeout 1s
-
-  """
 
 fn comparisons(text: Str) -> List<Comparison> {
   scenario = scenario_file.parse(text)

@@ -5,6 +5,7 @@ import ./coordinator { RecoveryMode }
 import ./fast_run
 import ./latency_report
 import ./leader_run
+import ./lone
 import ./scenario { Scenario }
 import ./slot_report
 import ./wording { time }
@@ -23,9 +24,7 @@ pub fn write(scenario: Scenario, settings: Settings) -> Text {
     sections.push(latency_report.schedule(scenario, fast.outcomes, leader.outcomes))
   }
 
-  alone =
-    List.filled_by(scenario.clients.size, id => contention.alone(scenario, id, settings.recovery))
-  sections.push(latency_report.no_contention(scenario, alone))
+  sections.push(latency_report.no_contention(scenario, lone.outcomes(scenario, settings.recovery)))
   levels = contention.sweep(scenario, settings.recovery, scenario, settings.samples, settings.seed)
   sections.push(latency_report.rising_contention(levels, settings.samples))
   sections.join("\n")

@@ -42,6 +42,18 @@ pub const far_voter = """
 
   """
 
+// Nothing collides here. The fast path takes two hops, and the leader three.
+pub const triangle = """
+  voter v a
+  client ann b
+  coordinator c
+  delay a b 10ms
+  delay b c 10ms
+  delay c a 10ms
+  timeout 1s
+
+  """
+
 // The longest round trip is 100ms.
 pub const three_offices = """
   voter v0 o0
