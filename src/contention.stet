@@ -1,18 +1,11 @@
 // Tries a scenario's network on schedules of rising contention, in place of its own.
-import random
 import ./coordinator { RecoveryMode }
 import ./fast_run
 import ./latency { Comparison }
 import ./leader_run
-import ./scenario { PerSecond, Proposal, Scenario }
-import ./slot { ClientId }
-
-// The limit keeps the longest schedule within a Duration's range.
-pub type SampleSize = Int where 1 <= it <= 100_000
-
-// One seed gives an independent stream of random numbers to each of these.
-const schedule_stream = 0
-pub const network_stream = 1
+import ./scenario { OfficeId, Scenario }
+import ./setups { Setup }
+import ./traffic { SampleSize }
 
 pub data Level {
   mean_gap: Duration,  // between one proposal and the next
@@ -23,19 +16,21 @@ pub data Level {
 }
 
 // Every level has the same clients in the same order, so only the pace differs between them.
-// `led` is the scenario for the leader's runs, which may have the leader in another office.
+// The leader needn't be in the coordinator's office, but can't be in one that's left out of a plan.
 pub fn sweep(
   scenario: Scenario,
   mode: RecoveryMode,
-  led: Scenario,
+  leader_office: OfficeId,
   samples: SampleSize,
   seed: Int,
 ) -> List<Level> {
+  // The outages were timed for the scenario's own schedule, so they're dropped along with it.
+  network = Scenario { ..scenario, proposals: [], outages: [] }
   mean_gaps(scenario.traffic_round_trip()).map(mean_gap => {
-    proposals = random_schedule(scenario, mean_gap, samples, seed)
-    busy = with_schedule(scenario, proposals)
-    fast = fast_run.run(busy, mode, random.stream(seed, network_stream))
-    leader = leader_run.run(with_schedule(led, proposals), random.stream(seed, network_stream))
+    busy = traffic.with_mean_gap(network, mean_gap, samples, seed)
+    led = Setup { office: leader_office, protocol: :leader }.apply_to(busy.scenario)
+    fast = fast_run.run(busy.scenario, mode, busy.rng)
+    leader = leader_run.run(led, busy.rng)
     Level {
       mean_gap,
       slots: fast.slots.size,
@@ -44,11 +39,6 @@ pub fn sweep(
       latency: latency.compare(fast.outcomes, leader.outcomes),
     }
   })
-}
-
-// The outages were timed for the scenario's own schedule, so they go with it.
-fn with_schedule(scenario: Scenario, take proposals: List<Proposal>) -> Scenario {
-  Scenario { ..scenario, proposals, outages: [] }
 }
 
 // Round numbers from 100 round trips, where proposals seldom meet, down to a fifth of one.
@@ -64,66 +54,4 @@ fn mean_gaps(round_trip: Duration) -> List<Duration> {
   }
 
   gaps.filter(gap => scale / 5 <= gap <= scale * 100).reversed()
-}
-
-// At high rates, gaps in whole microseconds would skew the pace. So this draws a schedule at the
-// lowest rate, one proposal in 1,000s, and speeds it up.
-pub fn at_rate(
-  scenario: Scenario,
-  rate: PerSecond,
-  count: SampleSize,
-  seed: Int,
-) -> List<Proposal> {
-  claim result.size == count
-  claim every proposal in result {
-    scenario.rates.is_empty() or scenario.rates.has(proposal.client)
-  }
-
-  slowest = random_schedule(scenario, 1000s, count, seed)
-  slowest.map(proposal => Proposal { ..proposal, at: proposal.at / rate.units })
-}
-
-// Proposals come independently of each other. They come from the clients in proportion to their
-// rates, or from each alike if there are none.
-fn random_schedule(
-  scenario: Scenario,
-  mean_gap: Duration,
-  count: SampleSize,
-  seed: Int,
-) -> List<Proposal> {
-  claim result.size == count
-  claim every proposal in result {
-    scenario.rates.is_empty() or scenario.rates.has(proposal.client)
-  }
-
-  tickets = List.filled_by(scenario.clients.size, client => tickets_of(scenario, client))
-  total = tickets.sum()
-  var rng = random.stream(seed, schedule_stream)
-  var proposals = List<Proposal>(), at = 0ms
-  for _ in 0..count {
-    proposals.push(Proposal { at, client: holder(tickets, rng.below(total)), text: "" })
-    seconds = -mean_gap.float_seconds() * (1.0 - rng.float()).ln()
-    at += Duration.from_float_seconds(seconds) else panic("a gap is under 37 times the mean")
-  }
-
-  proposals
-}
-
-fn tickets_of(scenario: Scenario, client: ClientId) -> Size {
-  if scenario.rates.is_empty() { 1 } else { scenario.rates.get(client)?.units else 0 }
-}
-
-// Tickets are numbered from 0, and dealt to the clients in order.
-fn holder(tickets: [Size], drawn: Int) -> ClientId {
-  require drawn >= 0
-  claim 0 <= result < tickets.size
-  claim 0 <= drawn - tickets[..result].sum() < tickets[result]
-
-  var dealt = 0
-  for client, held in tickets {
-    dealt += held
-    if drawn < dealt { return client }
-  }
-
-  panic("the ticket is one of those that were dealt")
 }

@@ -1,3 +1,4 @@
+import random
 import ./latency { Comparison, Summary }
 import ./scenario_file
 import ./worlds { triangle, two_coasts }
@@ -17,20 +18,20 @@ test "at any scale, the rates span one in 100 round trips to five in each" (seed
 
 test "the rates go by a round trip that includes the jitter" {
   scenario = scenario_file.parse(two_coasts + "jitter 460ms")
-  levels = sweep(scenario, :classic, scenario, 1, 1)
+  levels = sweep(scenario, :classic, scenario.coordinator, 1, 1)
   expect levels.first()?.mean_gap == 100s and levels.last()?.mean_gap == 200ms
 }
 
 test "the rates don't go by a leader that's somewhere else" {
   scenario = scenario_file.parse("voter v a\nclient c a\ncoordinator a\ndelay a b 1s")
-  levels = sweep(scenario, :classic, scenario.with_coordinator_in(1), 1, 1)
+  levels = sweep(scenario, :classic, leader_office: 1, samples: 1, seed: 1)
   expect levels.map(level => level.mean_gap) == mean_gaps(0ms)
   expect levels.all(level => level.latency?.fast.mean == 0ms and level.latency?.leader.mean == 2s)
 }
 
 fn gaps_tried(text: Str) -> List<Duration> {
   scenario = scenario_file.parse(text)
-  sweep(scenario, :classic, scenario, 1, 1).map(level => level.mean_gap)
+  sweep(scenario, :classic, scenario.coordinator, 1, 1).map(level => level.mean_gap)
 }
 
 // The clients may share offices, and any of them may be in the schedule.
@@ -61,50 +62,9 @@ test "with rates, the table is the one for just the clients that have a rate" (s
     == mean_gaps(scenario_file.parse(network + proposers).longest_round_trip())
 }
 
-test "a random schedule keeps its pace, and shares it among the clients" {
-  proposals = random_schedule(scenario_file.parse(two_coasts), 10ms, 1000, 1)
-  expect 9s < proposals[999].at < 11s
-  expect 450 < proposals.count(proposal => proposal.client == 0) < 550
-}
-
-const four_clients = two_coasts + "client cat hub\nclient dan hub\n"
-
-test "rates share a random schedule among the clients that have one" {
-  scenario = scenario_file.parse(four_clients + "rate dan 0.002\nrate bob 0.007\nrate ann 0.001")
-  proposals = random_schedule(scenario, 10ms, 10_000, 1)
-  drawn = List.filled_by(4, client => proposals.count(proposal => proposal.client == client))
-  expect 900 < drawn[0] < 1100 and 6850 < drawn[1] < 7150 and 1880 < drawn[3] < 2120
-  expect drawn[2] == 0
-}
-
-test "the order of the rates doesn't matter" {
-  one_way = scenario_file.parse(four_clients + "rate ann 1\nrate dan 2")
-  other_way = scenario_file.parse(four_clients + "rate dan 2\nrate ann 1")
-  expect random_schedule(one_way, 10ms, 50, 1) == random_schedule(other_way, 10ms, 50, 1)
-}
-
-test "a schedule keeps its rate, however low or high" {
-  (thousandths, mean_gap_ns) =
-    each((1, 1_000_000_000_000), (2500, 400_000_000), (8_000_000_000, 125))
-  scenario = scenario_file.parse(two_coasts + "rate bob 1")
-  proposals = at_rate(scenario, PerSecond.units(thousandths), 10_001, 1)
-  measured_ns = proposals[10_000].at.micros() / 10
-  expect 97 * mean_gap_ns < 100 * measured_ns < 103 * mean_gap_ns
-  expect proposals.all(proposal => proposal.client == 1)
-}
-
-// It's the short gaps that collide. Of independent arrivals, 9.5% come within a tenth of the mean
-// gap, and 63.2% within all of it.
-test "a random schedule bunches as independent arrivals do" {
-  proposals = random_schedule(scenario_file.parse(two_coasts), 10ms, 10_001, 1)
-  gaps = List.filled_by(10_000, at => proposals[at + 1].at - proposals[at].at)
-  expect 850 < gaps.count(gap => gap < 1ms) < 1050
-  expect 6170 < gaps.count(gap => gap < 10ms) < 6470
-}
-
 test "contention slows the fast path, and not the leader" {
   scenario = scenario_file.parse(two_coasts)
-  levels = sweep(scenario, :classic, scenario, 200, 1)
+  levels = sweep(scenario, :classic, scenario.coordinator, 200, 1)
   for level in levels {
     expect level.slots == 200 and level.latency?.leader == Summary { mean: 80ms, p95: 80ms }
   }
@@ -117,7 +77,7 @@ test "contention slows the fast path, and not the leader" {
 
 fn comparisons(text: Str) -> List<Comparison> {
   scenario = scenario_file.parse(text)
-  levels = sweep(scenario, :classic, scenario, 1000, 1)
+  levels = sweep(scenario, :classic, scenario.coordinator, 1000, 1)
   expect not levels.is_empty()
   levels.map(level => level.latency else panic("some proposals win both ways"))
 }
@@ -141,9 +101,9 @@ test "each rate shows what its schedule would give as the scenario's own" (
   mode: RecoveryMode,
 ) {
   scenario = worlds.stormy(seed)
-  rng = random.stream(seed, network_stream)
-  for level in sweep(scenario, mode, scenario, 4, seed) {
-    proposals = random_schedule(scenario, level.mean_gap, 4, seed)
+  rng = worlds.rng_for_random_schedule(seed)
+  for level in sweep(scenario, mode, scenario.coordinator, 4, seed) {
+    proposals = traffic.with_mean_gap(scenario, level.mean_gap, 4, seed).scenario.proposals
     own = Scenario { ..scenario, proposals, outages: [] }
     fast = fast_run.run(own, mode, rng)
     expect level.latency == latency.compare(fast.outcomes, leader_run.run(own, rng).outcomes)

@@ -3,12 +3,12 @@
 import cli
 import io
 import system
-import ./contention { SampleSize }
 import ./coordinator { RecoveryMode }
 import ./plan
 import ./plan_report
 import ./report { Settings }
 import ./scenario_file
+import ./traffic { SampleSize }
 
 type VoterCount = Int where it >= 0, "can't be negative"
 

@@ -1,6 +1,6 @@
 // Plays the same traffic in every allowed setup, and ranks them.
 import random
-import ./contention { Level, SampleSize }
+import ./contention { Level }
 import ./fast_run
 import ./latency { Score, Summary }
 import ./leader_run
@@ -8,6 +8,7 @@ import ./outcome { Run }
 import ./quorums { Quorums }
 import ./scenario { OfficeId, Scenario }
 import ./setups { Setup }
+import ./traffic { SampleSize, Traffic }
 import ./wording { rounded }
 
 pub data Trial { setup: Setup, score: Score }
@@ -89,9 +90,9 @@ pub fn make(scenario: Scenario, survive: Int?, samples: SampleSize, seed: Int) -
   down = survive else most
   if down > most { fail Refusal.cannot_survive(most) }
 
-  (busy, rng) = with_traffic(scenario, samples, seed)
+  busy = choose_traffic(scenario, samples, seed)
   var trials = setups.allowed(scenario, down).map(setup => {
-    Trial { setup, score: latency.score(play(busy, setup, rng).outcomes) }
+    Trial { setup, score: latency.score(play(busy.scenario, setup, busy.rng).outcomes) }
   })
 
   trials.sort_by(trial => rank(trial))
@@ -102,32 +103,27 @@ pub fn make(scenario: Scenario, survive: Int?, samples: SampleSize, seed: Int) -
 
   var growth: List<Level>? = none
   if not scenario.rates.is_empty() and best_fast.setup.protocol is :fast(_, mode) {
-    (fast, led) = (best_fast.setup.apply_to(scenario), best_leader.setup.apply_to(scenario))
-    growth = contention.sweep(fast, mode, led, samples, seed)
+    fast = best_fast.setup.apply_to(scenario)
+    growth = contention.sweep(fast, mode, best_leader.setup.office, samples, seed)
   }
 
   offices = List.filled_by(scenario.offices.size, office => office)
   Plan {
-    proposals: busy.proposals.size,
+    proposals: busy.scenario.proposals.size,
     trials,
     left_out: offices.filter(office => setups.is_left_out(scenario, office)),
-    later_outages: count_later_outages(busy),
+    later_outages: count_later_outages(busy.scenario),
     best_fast,
     best_leader,
     growth,
   }
 }
 
-// Returns the scenario with the plan's traffic as its schedule, and what picks the jitter and
-// losses. Either is seeded as it would be in the report.
-fn with_traffic(scenario: Scenario, samples: SampleSize, seed: Int) -> (Scenario, random.Rng) {
-  if scenario.total_rate() is some(rate) {
-    proposals = contention.at_rate(scenario, rate, samples, seed)
-    return (Scenario { ..scenario, proposals }, random.stream(seed, contention.network_stream))
-  }
-
+// Rates take the place of the schedule.
+fn choose_traffic(scenario: Scenario, samples: SampleSize, seed: Int) -> Traffic {
+  if scenario.total_rate() is some(rate) { return traffic.at_rate(scenario, rate, samples, seed) }
   if scenario.proposals.is_empty() { fail Refusal.no_traffic }
-  (scenario, random.new(seed))
+  traffic.as_scheduled(scenario, seed)
 }
 
 // The user chose where a schedule ends, but can't see where random traffic does.

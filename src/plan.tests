@@ -112,9 +112,10 @@ test "with rates, every setup plays the same random proposals, through the fault
   var rng = random.new(seed)
   text = unplaced(3, edit rng) + "coordinator o0\nrate c0 2.5\nrate c2 7.5"
   scenario = scenario_file.parse(text)
-  busy = Scenario { ..scenario, proposals: contention.at_rate(scenario, 10, 3, seed) }
+  proposals = traffic.at_rate(scenario, 10, 3, seed).scenario.proposals
+  busy = Scenario { ..scenario, proposals }
   for trial in make(scenario, none, 3, seed).trials {
-    run = play(busy, trial.setup, random.stream(seed, contention.network_stream))
+    run = play(busy, trial.setup, worlds.rng_for_random_schedule(seed))
     expect trial.score == latency.score(run.outcomes)
   }
 }
@@ -130,7 +131,15 @@ test "the rising rates get the best two setups, each as its own file would give 
     "{text}coordinator o{fast.office}\nquorums fast {quorums.fast} classic {quorums.classic}"
   )
   led = scenario_file.parse("{text}coordinator o{leader.office}")
-  expect planned.growth == contention.sweep(own, mode, led, 3, seed)
+  network_rng = worlds.rng_for_random_schedule(seed)
+  expected = contention.sweep(own, mode, own.coordinator, 3, seed).map(level => {
+    proposals = traffic.with_mean_gap(own, level.mean_gap, 3, seed).scenario.proposals
+    without = fast_run.run(Scenario { ..own, proposals, outages: [] }, mode, network_rng)
+    with_leader = leader_run.run(Scenario { ..led, proposals, outages: [] }, network_rng)
+    Level { ..level, latency: latency.compare(without.outcomes, with_leader.outcomes) }
+  })
+
+  expect planned.growth == expected
 }
 
 // Outages begin just before each proposal, with it, just after it and long after. Some are repeats.
@@ -142,7 +151,8 @@ test "a plan with rates counts the outages that begin after all its proposals" (
   rates = if has_rates { "rate ann 2.5\nrate bob 7.5\n" } else { "" }
   var scenario = scenario_file.parse("{two_coasts}{rates}propose {rng.below(900)}ms ann x")
   samples = rng.between(1, 3)
-  sent = contention.at_rate(scenario, 10, samples, seed).map(proposal => proposal.at)
+  sent =
+    traffic.at_rate(scenario, 10, samples, seed).scenario.proposals.map(proposal => proposal.at)
   for _ in 0..rng.below(6) {
     from = max(sent[rng.below(samples)] + [-1us, 0us, 1us, 1h][rng.below(4)], 0ms)
     until = if rng.chance(0.5) { some(from + 50ms) } else { none }

@@ -1,6 +1,5 @@
 // Runs a scenario and lays out the results.
-import random
-import ./contention { SampleSize }
+import ./contention
 import ./coordinator { RecoveryMode }
 import ./fast_run
 import ./latency_report
@@ -8,24 +7,28 @@ import ./leader_run
 import ./lone
 import ./scenario { Scenario }
 import ./slot_report
+import ./traffic { SampleSize }
 import ./wording { time }
 
 pub data Settings { recovery: RecoveryMode, seed: Int, samples: SampleSize, shows_slots: Bool }
 
 pub fn write(scenario: Scenario, settings: Settings) -> Text {
   var sections: List<Text> = [setup(scenario, settings.recovery)]
-  fast = fast_run.run(scenario, settings.recovery, random.new(settings.seed))
+  own = traffic.as_scheduled(scenario, settings.seed)
+  fast = fast_run.run(own.scenario, settings.recovery, own.rng)
   if settings.shows_slots {
     for id, record in fast.slots { sections.push(slot_report.describe(scenario, id, record)) }
   }
 
   if not scenario.proposals.is_empty() {
-    leader = leader_run.run(scenario, random.new(settings.seed))
+    leader = leader_run.run(own.scenario, own.rng)
     sections.push(latency_report.schedule(scenario, fast.outcomes, leader.outcomes))
   }
 
   sections.push(latency_report.no_contention(scenario, lone.outcomes(scenario, settings.recovery)))
-  levels = contention.sweep(scenario, settings.recovery, scenario, settings.samples, settings.seed)
+  levels = contention.sweep(
+    scenario, settings.recovery, scenario.coordinator, settings.samples, settings.seed,
+  )
   sections.push(latency_report.rising_contention(levels, settings.samples))
   sections.join("\n")
 }
