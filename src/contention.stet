@@ -7,6 +7,10 @@ import ./scenario { OfficeId, Scenario }
 import ./setups { Setup }
 import ./traffic { SampleSize }
 
+// A round trip can take no time at all, so the rising rates count it as at least this. Five
+// proposals in each is then 100,000 per second, which is also the most that a `rate` line can give.
+const shortest_round_trip = 50us
+
 pub data Level {
   mean_gap: Duration,  // between one proposal and the next
   slots: Size,
@@ -43,10 +47,11 @@ pub fn sweep(
 
 // Round numbers from 100 round trips, where proposals seldom meet, down to a fifth of one.
 fn mean_gaps(round_trip: Duration) -> List<Duration> {
-  // No rate is under one in 100 round trips, or over 100,000 per second.
+  // No rate is under one in 100 round trips, or over 100,000 per second. The limits are written
+  // out, so that a change to the constant can't move them.
   claim every gap in result { 10us <= gap <= max(round_trip, 50us) * 100 }
 
-  scale = max(round_trip, 50us)
+  scale = max(round_trip, shortest_round_trip)
   var gaps = List<Duration>(), power = 1us
   while power <= scale * 100 {
     gaps.extend([power, power * 2, power * 5])
