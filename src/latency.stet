@@ -11,7 +11,7 @@ pub type Verdict = fewer_given_up(Way) | quicker(Way, saving: Duration) | neithe
 pub data Comparison { fast: Summary, leader: Summary, left_out: Int, verdict: Verdict }
 
 // Given how many proposals each way gave up on, times only decide where those are equal.
-spec fn Verdict.respects(self, fast: Int, leader: Int) -> Bool {
+pub spec fn Verdict.respects(self, fast: Int, leader: Int) -> Bool {
   match self {
     :fewer_given_up(:fast) => fast < leader
     :fewer_given_up(:leader) => leader < fast
@@ -68,32 +68,13 @@ pub fn compare(fast: [Outcome], leader: [Outcome]) -> Comparison? {
   }
 
   (fast_won, leader_won) = (try summarize(fast_times), try summarize(leader_times))
-  verdict = judge(
-    Score { gave_up: fast.count(outcome => outcome.win is none), latency: fast_won },
-    Score { gave_up: leader.count(outcome => outcome.win is none), latency: leader_won },
-  )
+  fewer = by_given_up(count_given_up(fast), count_given_up(leader))
   Comparison {
     fast: fast_won,
     leader: leader_won,
     left_out: fast.size - fast_times.size,
-    verdict: try verdict,
+    verdict: fewer else by_means(fast_won, leader_won),
   }
-}
-
-// Returns none if the two gave up on as many, and one has no latency to compare.
-pub fn judge(fast: Score, leader: Score) -> Verdict? {
-  claim if result is some(verdict) {
-    verdict.respects(fast.gave_up, leader.gave_up)
-  } else {
-    fast.gave_up == leader.gave_up and (fast.latency is none or leader.latency is none)
-  }
-
-  if fast.gave_up < leader.gave_up { return :fewer_given_up(:fast) }
-  if leader.gave_up < fast.gave_up { return :fewer_given_up(:leader) }
-
-  saving = rounded((try leader.latency).mean) - rounded((try fast.latency).mean)
-  if saving == 0ms { return :neither }
-  if saving > 0ms { :quicker(:fast, saving) } else { :quicker(:leader, -saving) }
 }
 
 // The latency covers the proposals that won, and is none if none did.
@@ -108,10 +89,36 @@ pub fn score(run: [Outcome]) -> Score {
   }
 
   Score {
-    gave_up: run.count(outcome => outcome.win is none),
+    gave_up: count_given_up(run),
     latency: summarize(run.filter_map(outcome => outcome.win?.latency)),
   }
 }
+
+// Returns none if the two gave up on as many, and one has no latency to compare.
+pub fn judge(fast: Score, leader: Score) -> Verdict? {
+  claim if result is some(verdict) {
+    verdict.respects(fast.gave_up, leader.gave_up)
+  } else {
+    fast.gave_up == leader.gave_up and (fast.latency is none or leader.latency is none)
+  }
+
+  by_given_up(fast.gave_up, leader.gave_up) else by_means(try fast.latency, try leader.latency)
+}
+
+// Returns none if the two gave up on as many, which leaves it to their means.
+fn by_given_up(fast: Int, leader: Int) -> Verdict? {
+  if fast == leader { return none }
+  :fewer_given_up(if fast < leader { :fast } else { :leader })
+}
+
+// The means are compared as they're printed.
+fn by_means(fast: Summary, leader: Summary) -> Verdict {
+  saving = rounded(leader.mean) - rounded(fast.mean)
+  if saving == 0ms { return :neither }
+  if saving > 0ms { :quicker(:fast, saving) } else { :quicker(:leader, -saving) }
+}
+
+fn count_given_up(run: [Outcome]) -> Int { run.count(outcome => outcome.win is none) }
 
 fn summarize(times: [Duration]) -> Summary? {
   claim if result is some(summary) { summary.describes(times) } else { times.is_empty() }

@@ -2,7 +2,7 @@
 import random
 import ./contention { Level }
 import ./fast_run
-import ./latency { Score, Summary }
+import ./latency { Score, Summary, Verdict }
 import ./leader_run
 import ./outcome { Run }
 import ./quorums { Quorums }
@@ -20,6 +20,7 @@ pub data Plan {
   later_outages: Int,  // those that begin after the last proposal, if the scenario has rates
   best_fast: Trial,
   best_leader: Trial,
+  verdict: Verdict?,     // between those two, or none if neither won anything
   growth: List<Level>?,  // the best two at rising rates, if the scenario has rates
 }
 
@@ -69,6 +70,10 @@ pub fn make(scenario: Scenario, survive: Int?, samples: SampleSize, seed: Int) -
       }
   }
 
+  claim if succeeds and result.verdict is some(verdict) {
+    verdict.respects(result.best_fast.score.gave_up, result.best_leader.score.gave_up)
+  }
+
   // Nobody is offered a setup that couldn't recover with that many voters down.
   claim if succeeds and survive is some(down) {
     every trial in result.trials {
@@ -115,6 +120,7 @@ pub fn make(scenario: Scenario, survive: Int?, samples: SampleSize, seed: Int) -
     later_outages: count_later_outages(busy.scenario),
     best_fast,
     best_leader,
+    verdict: latency.judge(best_fast.score, best_leader.score),
     growth,
   }
 }

@@ -1,5 +1,4 @@
 // Lays out a plan.
-import ./latency
 import ./latency_report { rising_contention, section, sentence }
 import ./plan { Plan, Refusal, Trial }
 import ./scenario { Scenario }
@@ -23,8 +22,7 @@ pub fn write(scenario: Scenario, planned: Plan) -> Text {
     text += "  Outages that begin after the last proposal is sent: {planned.later_outages}.\n"
   }
 
-  verdict = latency.judge(planned.best_fast.score, planned.best_leader.score)
-  text += "  {verdict.map(sentence) else "No proposal won."}\n"
+  text += "  {planned.verdict.map(sentence) else "No proposal won."}\n"
   if planned.growth is some(levels) { text += "\n" + rising_contention(levels, planned.proposals) }
   text
 }
