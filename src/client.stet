@@ -2,7 +2,7 @@
 import ./messages { Value, Vote }
 
 pub type SlotId = Size
-pub type Verdict = won(Value) | lost(Value)
+pub type Fate = won(Value) | lost(Value)
 
 pub type Client { next_slot: SlotId = 0, pub readonly waiting: Map<SlotId, Value> = Map() }
   // A client never competes with itself.
@@ -25,9 +25,9 @@ pub fn Client.pick_slot(edit self, value: Value) -> SlotId {
 }
 
 // Notes news of a slot. A value may only be proposed again once this says that it has lost.
-pub fn Client.hear(edit self, slot: SlotId, decision: Vote?) -> Verdict? {
+pub fn Client.hear(edit self, slot: SlotId, decision: Vote?) -> Fate? {
   claim if (old @waiting).get(slot) is some(own) and decision is some(vote) {
-    result == some(if vote.value == own { Verdict.won(own) } else { Verdict.lost(own) })
+    result == some(if vote.value == own { Fate.won(own) } else { Fate.lost(own) })
       and not @waiting.has(slot)
   } else {
     result is none and @waiting.get(slot) == (old @waiting).get(slot)

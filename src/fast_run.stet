@@ -106,8 +106,8 @@ fn FastRun.hear(edit self, client: ClientId, slot: SlotId, decision: Vote?) {
     placement.is_decided_in(@cluster.slots, slot, vote.value)
   }
 
-  verdict = @clients[client].hear(slot, decision) else return
-  match verdict {
+  fate = @clients[client].hear(slot, decision) else return
+  match fate {
     :won(value) => {
       @outcomes[value].win = Win { slot, latency: @cluster.now() - @scenario.proposals[value].at }
     }
