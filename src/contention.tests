@@ -1,7 +1,11 @@
 import random
+import server/scenarios { run_command }
+import ./command { rising_columns, rising_rates, with_tool }
 import ./latency { Comparison, Summary }
 import ./scenario_file
-import ./worlds { triangle, two_coasts }
+import ./worlds { collision, far_voter, sample, three_cities, triangle, two_coasts }
+
+// Which rates are tried.
 
 expect mean_gaps(80ms) == [5s, 2s, 1s, 500ms, 200ms, 100ms, 50ms, 20ms]
 expect mean_gaps(0ms) == [5ms, 2ms, 1ms, 500us, 200us, 100us, 50us, 20us, 10us]
@@ -14,6 +18,20 @@ test "at any scale, the rates span one in 100 round trips to five in each" (seed
   expect gaps.first() is some(longest) and 40 * counted < longest <= 100 * counted
   expect gaps.last() is some(shortest) and counted / 5 <= shortest and 2 * shortest < counted
   for at in 1..gaps.size { expect 4 * gaps[at] <= 2 * gaps[at - 1] <= 5 * gaps[at] }
+}
+
+// In the second, the client that proposes is no time at all from the voters.
+test "in one office, the rising rates reach heavy contention" with scenarios {
+  (lines, rates) = each(
+    ("client c1 o0\ndelay o0 o0 0.050ms", "100 200 500 1000 2000 5000 10000 20000 50000"),
+    ("client c1 o1\ndelay o0 o1 30ms", "200 500 1000 2000 5000 10000 20000 50000 100000"),
+  )
+  office = "voter v0 o0\nvoter v1 o0\nvoter v2 o0\nclient c0 o0\ncoordinator o0\nrate c0 1\n"
+  with_tool(() => {
+    input = "{office}{lines}\npropose 0ms c0 p1"
+    output = run_command("--brief --samples 1", input: input).stdout
+    expect rising_columns(output, 0, 1).join(" ") == rates
+  })
 }
 
 test "the rates go by a round trip that includes the jitter" {
@@ -62,17 +80,99 @@ test "with rates, the table is the one for just the clients that have a rate" (s
     == mean_gaps(scenario_file.parse(network + proposers).longest_round_trip())
 }
 
-test "contention slows the fast path, and not the leader" {
-  scenario = scenario_file.parse(two_coasts)
-  levels = sweep(scenario, :classic, scenario.coordinator, 200, 1)
-  for level in levels {
-    expect level.slots == 200 and level.latency?.leader == Summary { mean: 80ms, p95: 80ms }
+// The voters are 1ms apart, and 100ms from o3.
+const close_voters = """
+  voter v0 o0
+  voter v1 o1
+  voter v2 o2
+  client c0 o0
+  coordinator o0
+  delay o0 o1 1ms
+  delay o0 o2 1ms
+  delay o1 o2 1ms
+  delay o0 o3 100ms
+  delay o1 o3 100ms
+  delay o2 o3 100ms
+  rate c0 5
+
+  """
+
+test "a distant client with no rate doesn't shorten the rising rates" with scenarios {
+  options = each("--plan", "--brief")
+  lines = each("down v2 from 0.1ms until 0.2ms", "client c1 o1\nrate c1 5")
+  with_tool(() => {
+    input = "{close_voters}client idle o3\n{lines}"
+    output = run_command("{options} --samples 50", input: input).stdout
+    expect rising_columns(output, 0, 1).join(" ") == "5 10 20 50 100 200 500 1000 2000"
+  })
+}
+
+// Only bob proposes, so nothing collides. Even so, ann has her lone proposal.
+test "the rising rates keep their rows, and draw only on the clients with a rate" with scenarios {
+  input = three_cities + "coordinator delhi\nrate bob 0.001"
+  var expected = """
+    With 3 voters, a fast quorum is 3 and a classic quorum is 2.
+    The coordinator is in delhi, and uses classic recovery.
+    Clients time out after 141.0ms.
+
+    Latency of a lone proposal, with no jitter, loss or outage:
+      Client            Fast   Leader  Quicker
+      ann in paris   100.0ms  100.0ms  neither
+      bob in boston  140.0ms  140.0ms  neither
+
+    Latency as contention grows, with 30 proposals at random times in each row:
+      Per second  Slots split  Slots recovered  Fast mean      p95  Leader mean      p95  Quicker
+
+    """
+  for rate in ["0.1", "0.2", "0.5", "1", "2", "5", "10", "20"] {
+    expected += "  {rate.pad_end(19)}0.0%             0.0%    140.0ms  140.0ms      140.0ms  140.0ms  neither\n"
   }
 
-  (quietest, busiest) = (levels[0], levels[levels.size - 1])
-  expect quietest.latency is some(quiet) and 60ms <= quiet.fast.mean < 65ms
-  expect busiest.latency is some(busy) and busy.fast.mean > 80ms
-  expect busiest.recovered_slots > 10 * quietest.recovered_slots
+  with_tool(() => {
+    expect run_command("--brief --samples 30", input: input).stdout == expected
+  })
+}
+
+// What each row plays.
+
+// One client never collides with itself, so every proposal at every rate fares like a lone one.
+test "the rising rates get the recovery that was asked for" with scenarios {
+  (options, figures) = each(
+    ("", "100.0%     70.0ms  70.0ms       20.0ms  20.0ms  leader by 50.0ms"),
+    ("--recovery coordinated", "100.0%     50.0ms  50.0ms       20.0ms  20.0ms  leader by 30.0ms"),
+  )
+  var table = """
+    Latency as contention grows, with 20 proposals at random times in each row:
+      Per second  Slots split  Slots recovered  Fast mean     p95  Leader mean     p95           Quicker
+
+    """
+  for rate in ["0.05", "0.1", "0.2", "0.5", "1", "2", "5", "10", "20"] {
+    table += "  {rate.pad_end(19)}0.0%           {figures}\n"
+  }
+
+  with_tool(() => {
+    expect rising_rates("--samples 20 {options}", far_voter) == table
+  })
+}
+
+test "the rising rates follow the seed and the number of samples" with scenarios {
+  with_tool(() => {
+    expect rising_rates("--samples 20 --seed 7", two_coasts)
+      != rising_rates("--samples 20 --seed 8", two_coasts)
+
+    // A single proposal has nothing to collide with, at any of the eight rates.
+    expect rising_rates("--samples 1", two_coasts).count("0.0%     60.0ms  60.0ms") == 8
+  })
+}
+
+test "the rising rates have the scenario's jitter and loss, but not its schedule" with scenarios {
+  with_tool(() => {
+    calm = rising_rates("--samples 20", two_coasts)
+    expect rising_rates("--samples 20", two_coasts + "jitter 5ms") != calm
+    expect rising_rates("--samples 20", two_coasts + "loss 20%") != calm
+    expect rising_rates("--samples 20", two_coasts + collision + "down coordinator from 0ms")
+      == calm
+  })
 }
 
 fn comparisons(text: Str) -> List<Comparison> {
@@ -111,4 +211,60 @@ test "each rate shows what its schedule would give as the scenario's own" (
     expect level.split_slots == fast.slots.count(record => worlds.has_split(record.state))
     expect level.recovered_slots == fast.slots.count(record => record.state.coordinator.round > 0)
   }
+}
+
+// What each row shows.
+
+test "contention slows the fast path, and not the leader" {
+  scenario = scenario_file.parse(two_coasts)
+  levels = sweep(scenario, :classic, scenario.coordinator, 200, 1)
+  for level in levels {
+    expect level.slots == 200 and level.latency?.leader == Summary { mean: 80ms, p95: 80ms }
+  }
+
+  (quietest, busiest) = (levels[0], levels[levels.size - 1])
+  expect quietest.latency is some(quiet) and 60ms <= quiet.fast.mean < 65ms
+  expect busiest.latency is some(busy) and busy.fast.mean > 80ms
+  expect busiest.recovered_slots > 10 * quietest.recovered_slots
+}
+
+test "slots that only timed out aren't split" with scenarios {
+  with_tool(() => {
+    output = run_command("--samples 200", input: sample + "timeout 100ms").stdout
+    expect rising_columns(output, 0, 3)[0] == "0.05 0.0% 56.5%"
+  })
+}
+
+test "where no client times out, the slots that split are those that were recovered"
+    with scenarios {
+  set_time_limit(120s)
+  with_tool(() => {
+    expect rising_rates("--samples 200", sample + "timeout 1s") == """
+      Latency as contention grows, with 200 proposals at random times in each row:
+        Per second  Slots split  Slots recovered  Fast mean       p95  Leader mean      p95            Quicker
+        0.05               0.0%             0.0%    144.3ms   190.9ms      156.3ms  214.9ms     fast by 12.0ms
+        0.1                0.0%             0.0%    144.3ms   190.9ms      156.3ms  214.9ms     fast by 12.0ms
+        0.2                0.0%             0.0%    145.4ms   191.0ms      156.3ms  214.9ms     fast by 10.9ms
+        0.5                1.0%             1.0%    151.1ms   191.6ms      156.2ms  214.8ms      fast by 5.1ms
+        1                  3.0%             3.0%    164.8ms   314.3ms      156.4ms  215.9ms    leader by 8.4ms
+        2                  6.5%             6.5%    189.0ms   458.8ms      156.4ms  215.9ms   leader by 32.6ms
+        5                 22.5%            22.5%    306.3ms   901.9ms      156.6ms  215.8ms  leader by 149.7ms
+        10                44.5%            44.5%    503.1ms  1798.7ms      156.5ms  215.1ms  leader by 346.6ms
+        20                77.0%            77.0%    815.6ms  2775.5ms      156.8ms  215.8ms  leader by 658.8ms
+
+      """
+  })
+}
+
+test "a row with no latencies still has both shares" with scenarios {
+  input = "voter v0 o0\nvoter v1 o0\nvoter v2 o0\nclient c0 o0\ncoordinator o0\ndelay o0 o0 0.2ms\nloss 100%"
+  with_tool(() => {
+    table = rising_rates("--samples 2", input)
+    expect table.contains("""
+      Per second  Slots split  Slots recovered  Fast mean  p95  Leader mean  p95  Quicker
+        50                 0.0%             0.0%
+        100                0.0%             0.0%
+      """)
+    expect table.count("leave out 2 that didn't win both ways") == 8
+  })
 }

@@ -1,6 +1,8 @@
+import server/scenarios { run_command }
+import ./command { with_tool }
 import ./scenario_file
 import ./slot { Node }
-import ./worlds { triangle, two_coasts }
+import ./worlds { far_voter, sample, triangle, two_coasts }
 
 test "a lone proposal meets no faults" {
   scenario = scenario_file.parse(two_coasts + "jitter 9ms\nloss 100%\ndown coordinator from 0ms")
@@ -40,4 +42,39 @@ test "a lone proposal takes what its delays add up to" (seed: u32, mode: Recover
       == scenario.delay(client, :coordinator)
         + time_to_learn(scenario, :coordinator, majority, client)
   }
+}
+
+// These were worked out from the delays. For vera, the fourth nearest voter is Tokyo, at 74 + 74,
+// and the leader's third vote comes by way of Oregon, at 34 + 60 + 35.
+test "each client's lone proposal has its own figures" with scenarios {
+  with_tool(() => {
+    expect run_command("--samples 1", input: sample).stdout.contains("""
+      Latency of a lone proposal, with no jitter, loss or outage:
+        Client               Fast   Leader           Quicker
+        vera in virginia  148.0ms  129.0ms  leader by 19.0ms
+        omar in oregon    120.0ms  129.0ms     fast by 9.0ms
+        dara in dublin    122.0ms  120.0ms   leader by 2.0ms
+        taro in tokyo     148.0ms  209.0ms    fast by 61.0ms
+        mira in mumbai    186.0ms  188.0ms     fast by 2.0ms
+
+
+      """)
+  })
+}
+
+test "a lone proposal that times out gets the recovery that was asked for" with scenarios {
+  (options, row) = each(
+    ("", "ann in home  70.0ms  20.0ms  leader by 50.0ms"),
+    ("--recovery coordinated", "ann in home  50.0ms  20.0ms  leader by 30.0ms"),
+  )
+  with_tool(() => {
+    expect run_command("--samples 1 {options}", input: far_voter).stdout.contains(row)
+  })
+}
+
+test "a lone proposal that was given up isn't compared" with scenarios {
+  with_tool(() => {
+    expect run_command("--samples 1", input: far_voter + "patience 30ms").stdout
+      .contains("ann in home  gave up  20.0ms\n")
+  })
 }

@@ -90,136 +90,6 @@ test "recovery can be coordinated" with scenarios {
   })
 }
 
-// These were worked out from the delays. For vera, the fourth nearest voter is Tokyo, at 74 + 74,
-// and the leader's third vote comes by way of Oregon, at 34 + 60 + 35.
-test "each client's lone proposal has its own figures" with scenarios {
-  with_tool(() => {
-    expect run_command("--samples 1", input: sample).stdout.contains("""
-      Latency of a lone proposal, with no jitter, loss or outage:
-        Client               Fast   Leader           Quicker
-        vera in virginia  148.0ms  129.0ms  leader by 19.0ms
-        omar in oregon    120.0ms  129.0ms     fast by 9.0ms
-        dara in dublin    122.0ms  120.0ms   leader by 2.0ms
-        taro in tokyo     148.0ms  209.0ms    fast by 61.0ms
-        mira in mumbai    186.0ms  188.0ms     fast by 2.0ms
-
-
-      """)
-  })
-}
-
-test "a lone proposal that times out gets the recovery that was asked for" with scenarios {
-  (options, row) = each(
-    ("", "ann in home  70.0ms  20.0ms  leader by 50.0ms"),
-    ("--recovery coordinated", "ann in home  50.0ms  20.0ms  leader by 30.0ms"),
-  )
-  with_tool(() => {
-    expect run_command("--samples 1 {options}", input: far_voter).stdout.contains(row)
-  })
-}
-
-test "a lone proposal that was given up isn't compared" with scenarios {
-  with_tool(() => {
-    expect run_command("--samples 1", input: far_voter + "patience 30ms").stdout
-      .contains("ann in home  gave up  20.0ms\n")
-  })
-}
-
-// One client never collides with itself, so every proposal at every rate fares like a lone one.
-test "the rising rates get the recovery that was asked for" with scenarios {
-  (options, figures) = each(
-    ("", "100.0%     70.0ms  70.0ms       20.0ms  20.0ms  leader by 50.0ms"),
-    ("--recovery coordinated", "100.0%     50.0ms  50.0ms       20.0ms  20.0ms  leader by 30.0ms"),
-  )
-  var table = """
-    Latency as contention grows, with 20 proposals at random times in each row:
-      Per second  Slots split  Slots recovered  Fast mean     p95  Leader mean     p95           Quicker
-
-    """
-  for rate in ["0.05", "0.1", "0.2", "0.5", "1", "2", "5", "10", "20"] {
-    table += "  {rate.pad_end(19)}0.0%           {figures}\n"
-  }
-
-  with_tool(() => {
-    expect rising_rates("--samples 20 {options}", far_voter) == table
-  })
-}
-
-test "slots that only timed out aren't split" with scenarios {
-  with_tool(() => {
-    output = run_command("--samples 200", input: sample + "timeout 100ms").stdout
-    expect rising_columns(output, 0, 3)[0] == "0.05 0.0% 56.5%"
-  })
-}
-
-test "where no client times out, the slots that split are those that were recovered"
-    with scenarios {
-  set_time_limit(120s)
-  with_tool(() => {
-    expect rising_rates("--samples 200", sample + "timeout 1s") == """
-      Latency as contention grows, with 200 proposals at random times in each row:
-        Per second  Slots split  Slots recovered  Fast mean       p95  Leader mean      p95            Quicker
-        0.05               0.0%             0.0%    144.3ms   190.9ms      156.3ms  214.9ms     fast by 12.0ms
-        0.1                0.0%             0.0%    144.3ms   190.9ms      156.3ms  214.9ms     fast by 12.0ms
-        0.2                0.0%             0.0%    145.4ms   191.0ms      156.3ms  214.9ms     fast by 10.9ms
-        0.5                1.0%             1.0%    151.1ms   191.6ms      156.2ms  214.8ms      fast by 5.1ms
-        1                  3.0%             3.0%    164.8ms   314.3ms      156.4ms  215.9ms    leader by 8.4ms
-        2                  6.5%             6.5%    189.0ms   458.8ms      156.4ms  215.9ms   leader by 32.6ms
-        5                 22.5%            22.5%    306.3ms   901.9ms      156.6ms  215.8ms  leader by 149.7ms
-        10                44.5%            44.5%    503.1ms  1798.7ms      156.5ms  215.1ms  leader by 346.6ms
-        20                77.0%            77.0%    815.6ms  2775.5ms      156.8ms  215.8ms  leader by 658.8ms
-
-      """
-  })
-}
-
-test "a row with no latencies still has both shares" with scenarios {
-  input = "voter v0 o0\nvoter v1 o0\nvoter v2 o0\nclient c0 o0\ncoordinator o0\ndelay o0 o0 0.2ms\nloss 100%"
-  with_tool(() => {
-    table = rising_rates("--samples 2", input)
-    expect table.contains("""
-      Per second  Slots split  Slots recovered  Fast mean  p95  Leader mean  p95  Quicker
-        50                 0.0%             0.0%
-        100                0.0%             0.0%
-      """)
-    expect table.count("leave out 2 that didn't win both ways") == 8
-  })
-}
-
-// In the second, the client that proposes is no time at all from the voters.
-test "in one office, the rising rates reach heavy contention" with scenarios {
-  (lines, rates) = each(
-    ("client c1 o0\ndelay o0 o0 0.050ms", "100 200 500 1000 2000 5000 10000 20000 50000"),
-    ("client c1 o1\ndelay o0 o1 30ms", "200 500 1000 2000 5000 10000 20000 50000 100000"),
-  )
-  office = "voter v0 o0\nvoter v1 o0\nvoter v2 o0\nclient c0 o0\ncoordinator o0\nrate c0 1\n"
-  with_tool(() => {
-    input = "{office}{lines}\npropose 0ms c0 p1"
-    output = run_command("--brief --samples 1", input: input).stdout
-    expect rising_columns(output, 0, 1).join(" ") == rates
-  })
-}
-
-test "the rising rates follow the seed and the number of samples" with scenarios {
-  with_tool(() => {
-    expect rising_rates("--samples 20 --seed 7", two_coasts)
-      != rising_rates("--samples 20 --seed 8", two_coasts)
-
-    // A single proposal has nothing to collide with, at any of the eight rates.
-    expect rising_rates("--samples 1", two_coasts).count("0.0%     60.0ms  60.0ms") == 8
-  })
-}
-
-test "the rising rates have the scenario's jitter and loss, but not its schedule" with scenarios {
-  with_tool(() => {
-    calm = rising_rates("--samples 20", two_coasts)
-    expect rising_rates("--samples 20", two_coasts + "jitter 5ms") != calm
-    expect rising_rates("--samples 20", two_coasts + "loss 20%") != calm
-    expect rising_rates("--samples 20", two_coasts + collision + "down coordinator from 0ms")
-      == calm
-  })
-}
-
 test "the report depends on the seed alone" with scenarios {
   input = two_coasts + collision + "jitter 20ms\nloss 10%"
   with_tool(() => {
@@ -333,32 +203,6 @@ test "a timeout of exactly a hundredth of the longest round trip is accepted" wi
   with_tool(() => {
     expect run_command("--brief --samples 1", input: three_offices + "timeout 1ms").stdout
       .contains("c0 in o0  81.0ms  40.0ms  leader by 41.0ms")
-  })
-}
-
-// Only bob proposes, so nothing collides. Even so, ann has her lone proposal.
-test "the rising rates keep their rows, and draw only on the clients with a rate" with scenarios {
-  input = three_cities + "coordinator delhi\nrate bob 0.001"
-  var expected = """
-    With 3 voters, a fast quorum is 3 and a classic quorum is 2.
-    The coordinator is in delhi, and uses classic recovery.
-    Clients time out after 141.0ms.
-
-    Latency of a lone proposal, with no jitter, loss or outage:
-      Client            Fast   Leader  Quicker
-      ann in paris   100.0ms  100.0ms  neither
-      bob in boston  140.0ms  140.0ms  neither
-
-    Latency as contention grows, with 30 proposals at random times in each row:
-      Per second  Slots split  Slots recovered  Fast mean      p95  Leader mean      p95  Quicker
-
-    """
-  for rate in ["0.1", "0.2", "0.5", "1", "2", "5", "10", "20"] {
-    expected += "  {rate.pad_end(19)}0.0%             0.0%    140.0ms  140.0ms      140.0ms  140.0ms  neither\n"
-  }
-
-  with_tool(() => {
-    expect run_command("--brief --samples 30", input: input).stdout == expected
   })
 }
 

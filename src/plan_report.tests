@@ -382,30 +382,3 @@ test "the rising rates are those of the reports for the best fast setup and the 
     expect rising_columns(planned, 5, 7) == rising_columns(led, 5, 7)
   })
 }
-
-// The voters are 1ms apart, and 100ms from o3.
-const close_voters = """
-  voter v0 o0
-  voter v1 o1
-  voter v2 o2
-  client c0 o0
-  coordinator o0
-  delay o0 o1 1ms
-  delay o0 o2 1ms
-  delay o1 o2 1ms
-  delay o0 o3 100ms
-  delay o1 o3 100ms
-  delay o2 o3 100ms
-  rate c0 5
-
-  """
-
-test "a distant client with no rate doesn't shorten the rising rates" with scenarios {
-  options = each("--plan", "--brief")
-  lines = each("down v2 from 0.1ms until 0.2ms", "client c1 o1\nrate c1 5")
-  with_tool(() => {
-    input = "{close_voters}client idle o3\n{lines}"
-    output = run_command("{options} --samples 50", input: input).stdout
-    expect rising_columns(output, 0, 1).join(" ") == "5 10 20 50 100 200 500 1000 2000"
-  })
-}
