@@ -1,9 +1,11 @@
 import random
+import server/scenarios { run_command }
+import ./command { with_tool }
 import ./fast_run
 import ./leader_run
 import ./scenario { Outage, Proposal, Scenario }
 import ./scenario_file
-import ./worlds { latencies }
+import ./worlds { latencies, three_offices }
 
 const year_in_micros = 31_536_000_000_000
 
@@ -59,4 +61,52 @@ test "with a leader or without, any wait keeps the pace and ends within 3,000 ti
 test "so does the longest wait, with the shortest timeout" {
   var rng = random.new(1)
   expect_pace(1, year_in_micros, edit rng)
+}
+
+test "a year's patience still ends in a report" with scenarios {
+  input = three_offices + """
+    patience 31536000000ms
+    down v1 from 1000ms
+    down v2 from 1000ms
+    propose 0ms c0 p1
+    propose 2000ms c0 p2
+    """
+  with_tool(() => {
+    output = run_command("--brief --samples 1", input: input).stdout
+    expect output.contains("Clients time out after 101.0ms.")
+    expect output.contains("""
+      #1 from c0     0.0ms           0  100.0ms   40.0ms
+        #2 from c0  2000.0ms           0  gave up  gave up
+      """)
+  })
+}
+
+// Plays a proposal at the start of each outage, in which every voter is down. Times are in ms.
+fn through_outages(lines: Str, outages: [(Int, Int)]) -> Text {
+  var input = "{three_offices}timeout 110ms\n{lines}\n"
+  for (from, until) in outages {
+    input += "propose {from}ms c0 x\n"
+    for id in 0..3 { input += "down v{id} from {from}ms until {until}ms\n" }
+  }
+
+  run_command("--brief --samples 1", input: input).stdout
+}
+
+test "a client asks less often once it has waited 100 timeouts" with scenarios {
+  with_tool(() => {
+    expect through_outages("", [(0, 5000), (10_000, 50_000)]).contains("""
+      #1 from c0      0.0ms           0   5100.0ms   5100.0ms
+        #2 from c0  10000.0ms           0  40182.4ms  40142.4ms
+      """)
+  })
+}
+
+test "a client that asks less often gives up at its first timeout after its patience"
+    with scenarios {
+  with_tool(() => {
+    expect through_outages("patience 30000ms", [(0, 29_700), (100_000, 130_400)]).contains("""
+      #1 from c0       0.0ms           0  29832.9ms  29792.9ms
+        #2 from c0  100000.0ms           0    gave up    gave up
+      """)
+  })
 }

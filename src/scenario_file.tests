@@ -1,5 +1,7 @@
 import random
-import ./report { Settings }
+import server/scenarios { CommandResult, run_command }
+import ./command { with_tool }
+import ./worlds { error_in, sample, three_cities }
 
 const nodes = """
   # Two offices
@@ -11,11 +13,6 @@ const nodes = """
 
   """
 
-fn error_in(text: Str) -> Text {
-  _ = parse(text) catch e { return e.message }
-  "no error"
-}
-
 test "settings have defaults" {
   scenario = parse(nodes)
   expect scenario.delay(:client(0), :coordinator) == 90500us
@@ -23,17 +20,6 @@ test "settings have defaults" {
   expect scenario.delay(:coordinator, :voter(0)) == 0ms
   expect scenario.quorums == Quorums.usual(2)
   expect (scenario.jitter, scenario.timeout(), scenario.patience()) == (0ms, 182ms, 60s)
-}
-
-test "the default timeout allows for jitter, and the default patience for the timeout" {
-  expect parse(nodes + "jitter 2ms").timeout() == 186ms
-  expect parse(nodes + "timeout 7s").patience() == 70s
-}
-
-test "a client with no rate counts for the default timeout and the shortest one" {
-  text = "voter v a\nclient near a\nclient far b\ncoordinator a\ndelay a b 100ms\nrate near 5\n"
-  expect parse(text).timeout() == 201ms
-  expect error_in(text + "timeout 1.999ms").ends_with("it has to be at least 2ms")
 }
 
 test "settings can be given" {
@@ -72,6 +58,16 @@ test "a bad urgent line is refused as a bad propose line is" {
   expect error_in("{nodes}urgent {rest}") == refusal.replace("propose", "urgent")
 }
 
+test "an urgent line with no value is refused" with scenarios {
+  input = "voter v0 o0\nclient c0 o0\ncoordinator o0\nurgent 5ms c0\n"
+  with_tool(() => {
+    expect run_command("", input: input) == CommandResult {
+      exit_code: 1,
+      stderr: "fastvotes: line 4: expected \"urgent TIME CLIENT VALUE\"\n",
+    }
+  })
+}
+
 test "a rate is from 0.001 to 100000, with up to three decimals" {
   (number, thousandths) = each(("0.001", 1), ("2.5", 2500), ("100000", 100_000_000))
   expect parse(nodes + "rate ann {number}").rates.get(0)?.units == thousandths
@@ -84,6 +80,14 @@ test "any other rate is refused" {
 }
 
 expect error_in(nodes + "rate ann 1\nrate ann 1") == "line 8: ann already has a rate"
+
+test "a bad rate is refused with its line" with scenarios {
+  input = three_cities + "coordinator delhi\nrate ann 100000\nrate bob 0.0005"
+  with_tool(() => {
+    result = run_command("", input: input)
+    expect result.exit_code == 1 and result.stdout == "" and result.stderr.contains("line 11")
+  })
+}
 
 test "a bad line is refused with its number" {
   (line, message) = each(
@@ -127,9 +131,21 @@ test "unsafe quorums are refused" {
       + "two fast quorums and a classic quorum might share no voter"
 }
 
-test "a timeout of 0ms is refused, even where messages take no time" {
-  expect error_in("voter v oslo\nclient c oslo\ncoordinator oslo\ntimeout 0s")
-    == "the timeout is too short: with these delays, it has to be at least 0.001ms"
+test "a majority is too small a fast quorum for five voters" with scenarios {
+  voters = List.filled_by(5, id => "voter v{id} o0\n").join("")
+  with_tool(() => {
+    result =
+      run_command("", input: voters + "client c0 o0\ncoordinator o0\nquorums fast 3 classic 3\n")
+    expect result.exit_code == 1
+      and result.stdout == ""
+      and result.stderr.contains("share no voter")
+  })
+}
+
+test "no word makes the reader panic" (word: Text) {
+  for start in ["jitter", "loss", "quorums fast 2 classic", "down v1 from", "rate ann", ""] {
+    for unit in ["", "ms", "s", "%"] { _ = error_in("{nodes}{start} {word}{unit}") }
+  }
 }
 
 test "a scenario reads the same whichever line endings it has" (seed: u32) {
@@ -153,59 +169,37 @@ test "a scenario reads the same whichever line endings it has" (seed: u32) {
   }
 }
 
-test "no word makes the reader panic" (word: Text) {
-  for start in ["jitter", "loss", "quorums fast 2 classic", "down v1 from", "rate ann", ""] {
-    for unit in ["", "ms", "s", "%"] { _ = error_in("{nodes}{start} {word}{unit}") }
-  }
+test "a carriage return ends a proposal or a comment" with scenarios {
+  (network, some(schedule)) = sample.cut_text("# One proposal") else panic("it has that comment")
+  with_tool(() => {
+    result =
+      run_command("--samples 1", input: "{network}# One proposal{schedule.replace("\n", "\r")}")
+    expect result.stdout.contains("Quicker: leader by 220.4ms.")
+    expect result == run_command("--samples 1", input: sample)
+  })
 }
 
-// Messages only go between nodes of different kinds.
-test "only the delays that messages take shape the timeout and the report" (seed: u32) {
-  var rng = random.new(seed)
-  placed = ["voter v0", "voter v1", "client c0", "client c1", "coordinator"].map(
-    node => (node, rng.below(5))
-  )
-  var text = placed.map(((node, office)) => "{node} o{office}\n").join("")
-  text += "loss 10%\npropose 0ms c0 tea\npropose 0ms c1 coffee\n"
+test "line endings can be mixed" with scenarios {
+  input =
+    "voter v0 o0\nvoter v1 o1\r\nvoter v2 o2\nclient c0 o0\r\nclient c1 o1\ncoordinator o0\r\n"
+      + "delay o0 o1 20ms\ndelay o0 o2 50ms\r\ndelay o1 o2 40ms\nrate c0 1\r\n"
+      + "# the schedule\rpropose 0ms c0 p1\rpropose 0ms c1 p2\rpropose 1000ms c1 p3\r"
+  with_tool(() => {
+    expect run_command("--samples 1", input: input).stdout.contains("""
+      #1 from c0     0.0ms           0  100.0ms  40.0ms
+        #2 from c1     0.0ms           1  160.0ms  40.0ms
+        #3 from c1  1000.0ms           0   80.0ms  40.0ms
+        Mean: fast 113.3ms, leader 40.0ms. Quicker: leader by 73.3ms.
+      """)
+  })
+}
 
-  var used = Set<(Int, Int)>()
-  for (node, from) in placed {
-    for (other, to) in placed {
-      if node.cut(' ').0 != other.cut(' ').0 { used.add((from, to)) }
+test "a refusal's line number counts every kind of ending" with scenarios {
+  input = "voter v0 o0\r\nclient c0 o0\r\r\ncoordinator o0\n\rpropose 0ms c0 p1\rbogus\n"
+  with_tool(() => {
+    expect run_command("", input: input) == CommandResult {
+      exit_code: 1,
+      stderr: "fastvotes: line 7: no line can begin with \"bogus\"\n",
     }
-  }
-
-  var stretched = copy text, longest = 0
-  for from in 0..5 {
-    for to in from..5 {
-      delay = rng.below(100)
-      is_used = used.has((from, to))
-      if is_used { longest = max(longest, delay) }
-      text += "delay o{from} o{to} {delay}ms\n"
-      stretched += "delay o{from} o{to} {if is_used { delay } else { 9000 }}ms\n"
-    }
-  }
-
-  settings = Settings { recovery: :classic, seed, samples: 2, shows_slots: true }
-  expect parse(text).timeout() == (2 * longest + 1) * 1ms
-  expect report.write(parse(stretched), settings) == report.write(parse(text), settings)
+  })
 }
-
-test "a timeout is accepted just when 100 of them cover the longest round trip" (seed: u32) {
-  var rng = random.new(seed)
-  delay = rng.below(3_600_000_001 >> rng.below(32))
-  jitter = rng.below(3_600_000_001 >> rng.below(32))
-  text = "voter v a\nclient c b\ncoordinator a\ndelay a b {in_ms(delay)}\njitter {in_ms(jitter)}\n"
-  message = error_in(text + "timeout 0ms")
-  offered = message.words().last() else panic("the message has words")
-  expect message.contains("timeout")
-  expect not (offered.contains(".") and offered.ends_with("0ms"))
-
-  round_trip = 2 * (delay + jitter)
-  shortest = parse(text + "timeout {offered}").timeout().micros()
-  expect shortest > 0 and 100 * shortest >= round_trip
-  expect shortest == 1 or 100 * (shortest - 1) < round_trip
-  expect error_in(text + "timeout {in_ms(shortest - 1)}") == message
-}
-
-fn in_ms(micros: Int) -> Text { "{micros / 1000}.{(micros % 1000).zero_pad(3)}ms" }

@@ -83,6 +83,11 @@ pub const three_cities = """
 // What should pick a random schedule's jitter and losses. It's kept apart from traffic.stet's.
 pub fn rng_for_random_schedule(seed: Int) -> random.Rng { random.stream(seed, 1) }
 
+pub fn error_in(text: Str) -> Text {
+  _ = scenario_file.parse(text) catch e { return e.message }
+  "no error"
+}
+
 pub fn won_after(latency: Duration) -> Outcome { Outcome { win: Win { slot: 0, latency } } }
 
 pub fn latencies(run: Run) -> List<Duration?> { run.outcomes.map(outcome => outcome.win?.latency) }
