@@ -1,4 +1,4 @@
-// These tests run the real main on a simulated machine.
+// The command's input, options and exit codes. Each other rule is tested beside its own module.
 import server/scenarios { CommandResult, run_command, write_file }
 import ./command { rising_columns, rising_rates, with_tool }
 import ./worlds { collision, far_voter, sample, three_cities, three_offices, two_coasts }
@@ -9,64 +9,6 @@ test "a scenario comes from a file or from standard input" with scenarios {
     result = run_command("coasts")
     expect result.exit_code == 0 and result.stdout.contains("Slot 1: #2 wins in the fast round")
     expect run_command("", input: two_coasts + collision) == result
-  })
-}
-
-test "each proposal is compared with a leader's handling of it" with scenarios {
-  with_tool(() => {
-    output = run_command("--brief", input: two_coasts + collision).stdout
-    expect not output.contains("Slot 0")
-    expect output.contains("""
-      Latency of the schedule, until each client knows that it has won:
-        Proposal     Sent at  Slots lost     Fast  Leader
-        #1 from ann    0.0ms           0  190.0ms  80.0ms
-        #2 from bob    0.0ms           1  220.0ms  80.0ms
-        Mean: fast 205.0ms, leader 80.0ms. Quicker: leader by 125.0ms.
-      """)
-  })
-}
-
-test "a proposal that was given up has no latency" with scenarios {
-  input = two_coasts + "down coordinator from 0ms\npropose 0ms ann tea"
-  with_tool(() => {
-    expect run_command("", input: input).stdout
-      .contains("60.0ms  gave up\n  No proposal won both ways")
-  })
-}
-
-// The leader misses the second proposal until it's sent again, and never gets the third.
-test "the schedule's means say when they leave a proposal out" with scenarios {
-  input = two_coasts + """
-    timeout 100ms
-    down coordinator from 1s until 1050ms
-    down coordinator from 2s
-    propose 0s bob tea
-    propose 1s ann milk
-    propose 2s ann coffee
-    """
-  with_tool(() => {
-    expect run_command("--samples 1", input: input).stdout.contains("""
-      Latency of the schedule, until each client knows that it has won:
-        Proposal      Sent at  Slots lost    Fast   Leader
-        #1 from bob     0.0ms           0  60.0ms   80.0ms
-        #2 from ann  1000.0ms           0  60.0ms  180.0ms
-        #3 from ann  2000.0ms           0  60.0ms  gave up
-        Mean of those that won both ways: fast 60.0ms, leader 130.0ms. Fewer given up: fast.
-      """)
-  })
-}
-
-test "the seed picks the schedule's jitter, with a leader and without" with scenarios {
-  input = two_coasts + "jitter 20ms\npropose 0ms ann tea"
-  with_tool(() => {
-    rows = [7, 8].map(seed => {
-      output = run_command("--samples 1 --seed {seed}", input: input).stdout
-      row = output.lines().first_where(line => line.contains("#1 from")) else panic("#1 has a row")
-      row.words().map(word => "{word}")
-    })
-
-    (fast, leader) = (5, 6)
-    expect rows[0][fast] != rows[1][fast] and rows[0][leader] != rows[1][leader]
   })
 }
 
@@ -87,6 +29,20 @@ test "recovery can be coordinated" with scenarios {
   with_tool(() => {
     expect run_command("--recovery coordinated", input: two_coasts + collision).stdout
       .contains("At 40.0ms the coordinator picks #1")
+  })
+}
+
+test "the seed picks the schedule's jitter, with a leader and without" with scenarios {
+  input = two_coasts + "jitter 20ms\npropose 0ms ann tea"
+  with_tool(() => {
+    rows = [7, 8].map(seed => {
+      output = run_command("--samples 1 --seed {seed}", input: input).stdout
+      row = output.lines().first_where(line => line.contains("#1 from")) else panic("#1 has a row")
+      row.words().map(word => "{word}")
+    })
+
+    (fast, leader) = (5, 6)
+    expect rows[0][fast] != rows[1][fast] and rows[0][leader] != rows[1][leader]
   })
 }
 

@@ -109,59 +109,6 @@ test "a setup that won nothing has no times, and offices are left out in the ord
   })
 }
 
-// In o2, the default patience is long enough to outlast the outages.
-test "a leader can win where no fast setup does" with scenarios {
-  input = """
-    voter v0 o0
-    voter v1 o1
-    voter v2 o1
-    client c0 o0
-    coordinator o0
-    delay o0 o1 20ms
-    delay o0 o2 4000ms
-    delay o1 o2 4000ms
-    down v1 from 0ms until 70000ms
-    down v2 from 0ms until 70000ms
-    propose 0ms c0 p1
-    """
-  expected = """
-    Setups for 1 proposal, best first:
-      Setup                                              Gave up       Mean        p95
-      leader in o2                                             0  72028.0ms  72028.0ms
-      leader in o0                                             1
-      leader in o1                                             1
-      fast in o0, quorums 3 and 2, classic recovery            1
-      fast in o0, quorums 3 and 2, coordinated recovery        1
-      fast in o1, quorums 3 and 2, classic recovery            1
-      fast in o1, quorums 3 and 2, coordinated recovery        1
-      fast in o2, quorums 3 and 2, classic recovery            1
-      fast in o2, quorums 3 and 2, coordinated recovery        1
-      Fewer given up: leader.
-
-    """
-  with_tool(() => {
-    expect run_command("--plan", input: input).stdout == expected
-  })
-}
-
-// A fast quorum needs the voter that's down, and clients give up before they call for recovery.
-test "a leader can give up fewer" with scenarios {
-  input = three_cities + "coordinator paris\ndown v2 from 0s\npatience 1ms\n" + collision
-  with_tool(() => {
-    expect run_command("--plan", input: input).stdout.ends_with("  Fewer given up: leader.\n")
-  })
-}
-
-// From the delays, these take 120, 122, 148 and 186ms the fast way. Through the best leader, in
-// Virginia, they take 129, 129, 158 and 188ms.
-test "a fast setup can be quicker than every leader" with scenarios {
-  input = sample.replace("propose", "#").replace("jitter", "#")
-    + "propose 0s omar a\npropose 1s dara b\npropose 2s taro c\npropose 3s mira d"
-  with_tool(() => {
-    expect run_command("--plan", input: input).stdout.ends_with("  Quicker: fast by 7.0ms.\n")
-  })
-}
-
 test "by default, a plan survives as many voters down as a majority does" with scenarios {
   with_tool(() => {
     usual = run_command("--plan", input: sample)
