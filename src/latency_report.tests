@@ -158,7 +158,6 @@ test "fewer given up decides between equal means" with scenarios {
   input = three_offices.replace("coordinator o1", "client c1 o1\ncoordinator o2") + """
     timeout 141ms
     patience 10ms
-    rate c0 1
     propose 0ms c1 p1
     propose 1000ms c0 p2
     propose 1000ms c1 p3
@@ -177,7 +176,6 @@ test "fast can give up fewer than a quicker leader" with scenarios {
   input = three_offices + """
     patience 500ms
     down coordinator from 1000ms
-    rate c0 1
     propose 0ms c0 p1
     propose 2000ms c0 p2
     """

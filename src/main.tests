@@ -1,7 +1,7 @@
 // The command's input, options and exit codes. Each other rule is tested beside its own module.
 import server/scenarios { CommandResult, run_command, write_file }
-import ./command { rising_columns, rising_rates, with_tool }
-import ./worlds { collision, far_voter, sample, three_cities, three_offices, two_coasts }
+import ./command { with_tool }
+import ./worlds { collision, two_coasts }
 
 test "a scenario comes from a file or from standard input" with scenarios {
   with_tool(() => {

@@ -1,5 +1,5 @@
 // These tests run the real main with --plan, on a simulated machine.
-import server/scenarios { CommandResult, run_command }
+import server/scenarios { run_command }
 import ./command { rising_columns, with_tool }
 import ./worlds { collision, sample, sample_with_rates, three_cities, three_offices, two_coasts }
 

@@ -21,7 +21,6 @@ test "an urgent proposal wins a tie, and a value may begin with the word" with s
     delay o0 o1 20ms
     delay o0 o2 50ms
     delay o1 o2 40ms
-    rate c0 1
     propose 0ms c0 urgent care rota
     urgent 0ms c1 freeze deploys
     """
@@ -57,7 +56,6 @@ test "in coordinated recovery, an urgent proposal beats those with more votes" w
     delay o1 o2 60ms
     delay o1 o3 30ms
     delay o2 o3 40ms
-    rate c0 1
     propose 0ms c0 p1
     propose 0ms c1 p2
     urgent 0ms c2 p3
@@ -101,7 +99,6 @@ test "the urgent proposal with the most votes goes first, and the other is still
     delay o0 o2 50ms
     delay o1 o2 35ms
     quorums fast 4 classic 6
-    rate c0 1
     propose 0ms c0 p1
     urgent 0ms c1 p2
     urgent 0ms c2 p3
@@ -142,7 +139,6 @@ test "a tie among urgent proposals goes to the first voter's, and voters favor n
     delay o0 o2 45ms
     delay o1 o2 30ms
     quorums fast 2 classic 3
-    rate c0 1
     propose 0ms c0 p1
     urgent 0ms c1 p2
     urgent 0ms c2 p3
@@ -180,7 +176,6 @@ test "urgency isn't mentioned if it has no reported vote, or would have been pic
     delay o0 o1 45ms
     delay o0 o2 55ms
     delay o1 o2 30ms
-    rate c0 1
     propose 0ms c0 p1
     propose 0ms c1 p2
     urgent 0ms c2 p3
@@ -219,7 +214,6 @@ test "an urgent proposal goes first after a timeout" with scenarios {
     delay o0 o2 50ms
     delay o1 o2 40ms
     down coordinator from 0ms until 95ms
-    rate c0 1
     propose 0ms c0 p1
     urgent 0ms c1 p2
     """
