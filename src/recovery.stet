@@ -7,8 +7,12 @@ pub data Choice { value: Value, reason: Reason }
 pub type Reason =
   | earlier_recovery(Round)  // the latest classic round that anyone voted in had this value
   | could_have_won           // this value might have had a fast quorum
-  | free                     // nothing can have been decided
-  | urgent                   // nothing can have been decided, and urgency changed the pick
+  | free(Preference)         // nothing can have been decided, so any value is safe
+
+pub type Preference =
+  | most_votes  // no other has more reported votes
+  | urgent      // urgency changed the pick
+  | prompted    // no voter reported a vote, and this value prompted the round
 
 // The most votes that a value can have in the fast round: any silent voter may have voted for it.
 pub fn best_case(reports: [Report], value: Value) -> Int {
@@ -98,14 +102,15 @@ pub fn choose(quorums: Quorums, reports: [Report], fallback: Value, urgent: [Val
     or any report in reports { report is :voted(vote) and vote.value == result.value }
 
   // Where any value is safe, the urgent ones come first.
-  claim if result.reason is :free | :urgent and shows_urgent(reports, urgent) {
+  claim if result.reason is :free(_) and shows_urgent(reports, urgent) {
     is_favorite(reports, result.value, value => urgent.has(value))
   }
 
   // With no urgent one, it goes by the votes alone.
-  claim if result.reason is :free and not shows_urgent(reports, urgent) {
-    is_favorite(reports, result.value, _ => true)
-      or result.value == fallback and every report in reports { report is not :voted(_) }
+  claim if not shows_urgent(reports, urgent) { result.reason is not :free(:urgent) }
+  claim if result.reason is :free(:most_votes) { is_favorite(reports, result.value, _ => true) }
+  claim if result.reason is :free(:prompted) {
+    result.value == fallback and every report in reports { report is not :voted(_) }
   }
 
   prove every value: Value {
@@ -122,9 +127,10 @@ pub fn choose(quorums: Quorums, reports: [Report], fallback: Value, urgent: [Val
     return Choice { value, reason: :could_have_won }
   }
 
-  usual = most_voted(reports, _ => true) else fallback
+  usual = most_voted(reports, _ => true)
+    else return Choice { value: fallback, reason: :free(:prompted) }
   value = most_voted(reports, candidate => urgent.has(candidate)) else usual
-  Choice { value, reason: if value == usual { :free } else { :urgent } }
+  Choice { value, reason: :free(if value == usual { :most_votes } else { :urgent }) }
 }
 
 // Urgency changes a pick only where any value is safe and an urgent one has a reported vote. The
@@ -141,8 +147,10 @@ pub proof fn urgency_changes_nothing_else(
   claim {
     plain = choose(quorums, reports, fallback, [])
     choice = choose(quorums, reports, fallback, urgent)
-    if choice.reason is :urgent {
-      choice.value != plain.value and plain.reason is :free and shows_urgent(reports, urgent)
+    if choice.reason is :free(:urgent) {
+      choice.value != plain.value
+        and plain.reason is :free(:most_votes)
+        and shows_urgent(reports, urgent)
     } else {
       choice == plain
     }

@@ -15,17 +15,17 @@ test "a value is kept if the silent voters could complete its quorum" {
 
 test "a voter that promised without voting counts for nobody" {
   expect choice_of_five([fast(2), fast(1), fast(1), :no_vote, :silent])
-    == Choice { value: 1, reason: :free }
+    == Choice { value: 1, reason: :free(:most_votes) }
 }
 
 test "a tie goes to the first voter's value" {
   expect choice_of_five([fast(2), fast(1), fast(2), fast(1), :silent])
-    == Choice { value: 2, reason: :free }
+    == Choice { value: 2, reason: :free(:most_votes) }
 }
 
 test "with no votes, the fallback is chosen" {
   expect choice_of_five([:no_vote, :no_vote, :no_vote, :silent, :silent])
-    == Choice { value: fallback, reason: :free }
+    == Choice { value: fallback, reason: :free(:prompted) }
 }
 
 test "the latest classic vote outranks all the others" {
@@ -35,26 +35,26 @@ test "the latest classic vote outranks all the others" {
 
 test "where any value is safe, an urgent one goes before one with more votes" {
   expect choice_of_five([fast(1), fast(1), fast(1), fast(2), fast(3)], urgent: [3])
-    == Choice { value: 3, reason: :urgent }
+    == Choice { value: 3, reason: :free(:urgent) }
 }
 
 test "among urgent values, the most votes win, and a tie goes to the first voter's" {
   expect choice_of_five([fast(1), fast(2), fast(3), fast(3), fast(1)], urgent: [2, 3])
-    == Choice { value: 3, reason: :urgent }
+    == Choice { value: 3, reason: :free(:urgent) }
   expect choice_of_five([fast(1), fast(3), fast(2), fast(1), :silent], urgent: [2, 3])
-    == Choice { value: 3, reason: :urgent }
+    == Choice { value: 3, reason: :free(:urgent) }
 }
 
 test "urgency is only the reason if it changed the pick" {
   tied = [fast(2), fast(1), fast(2), fast(1), Report.silent]
-  expect choice_of_five(tied, urgent: [1]) == Choice { value: 1, reason: :urgent }
-  expect choice_of_five(tied, urgent: [2]) == Choice { value: 2, reason: :free }
-  expect choice_of_five(tied, urgent: [1, 2]) == Choice { value: 2, reason: :free }
+  expect choice_of_five(tied, urgent: [1]) == Choice { value: 1, reason: :free(:urgent) }
+  expect choice_of_five(tied, urgent: [2]) == Choice { value: 2, reason: :free(:most_votes) }
+  expect choice_of_five(tied, urgent: [1, 2]) == Choice { value: 2, reason: :free(:most_votes) }
 }
 
 test "an urgent value needs a reported vote, even if it prompted the round" {
   expect choice_of_five([fast(1), :no_vote, :no_vote, :silent, :silent], urgent: [2, fallback])
-    == Choice { value: 1, reason: :free }
+    == Choice { value: 1, reason: :free(:most_votes) }
 }
 
 test "an urgent value doesn't displace one that may have been decided" {

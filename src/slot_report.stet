@@ -2,7 +2,7 @@
 import ./client { SlotId }
 import ./messages { Report, Round, Value, Vote, VoterId, fast_round }
 import ./outcome { RecoveryStep, SlotRecord }
-import ./recovery { Choice }
+import ./recovery { Choice, Preference }
 import ./scenario { Scenario }
 import ./slot { Slot }
 import ./wording { label, time }
@@ -86,29 +86,39 @@ fn report_name(report: Report) -> Text {
 
 fn reasoning(scenario: Scenario, reports: [Report], choice: Choice) -> Text {
   chosen = label(choice.value)
-  if choice.reason is :earlier_recovery(round) {
-    return "    The latest reported vote is for {chosen}, in {round_name(round)}."
-      + " No other can have won, so it is kept.\n"
+  match choice.reason {
+    :earlier_recovery(round) => {
+      "    The latest reported vote is for {chosen}, in {round_name(round)}."
+        + " No other can have won, so it is kept.\n"
+    }
+    :could_have_won => {
+      best_cases(scenario, reports)
+        + "    For all that these reports show, {chosen} could have won the fast round, so it is kept.\n"
+    }
+    :free(preference) => {
+      best_cases(scenario, reports)
+        + "    Nothing can have won, so any value is safe. {why_preferred(chosen, preference)}\n"
+    }
   }
+}
 
-  values = fast_values(reports)
+fn why_preferred(chosen: Str, preference: Preference) -> Text {
+  match preference {
+    :most_votes => "None has more reported votes than {chosen}."
+    :urgent => "{chosen} is urgent, so it goes first."
+    :prompted => "{chosen} is the one that prompted this round."
+  }
+}
+
+// A line for each value that has a reported fast vote.
+fn best_cases(scenario: Scenario, reports: [Report]) -> Text {
   var text = ""
-  for value in values {
+  for value in fast_values(reports) {
     most = recovery.best_case(reports, value)
     text += "    {label(value)} can have at most {most} of the {scenario.quorums.fast} fast votes needed.\n"
   }
 
-  conclusion = if choice.reason is :could_have_won {
-    "For all that these reports show, {chosen} could have won the fast round, so it is kept."
-  } else if choice.reason is :urgent {
-    "Nothing can have won, so any value is safe. {chosen} is urgent, so it goes first."
-  } else if values.is_empty() {
-    "Nothing can have won, so any value is safe. {chosen} is the one that prompted this round."
-  } else {
-    "Nothing can have won, so any value is safe. None has more reported votes than {chosen}."
-  }
-
-  "{text}    {conclusion}\n"
+  text
 }
 
 fn fast_values(reports: [Report]) -> List<Value> {

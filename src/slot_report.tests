@@ -54,7 +54,7 @@ test "a choice with no votes to go by is explained" {
   scenario = scenario_file.parse(two_coasts + collision)
   expect reasoning(scenario, [:no_vote, :no_vote, :no_vote, :silent], Choice {
     value: 1,
-    reason: :free,
+    reason: :free(:prompted),
   }) == "    Nothing can have won, so any value is safe. #2 is the one that prompted this round.\n"
 }
 
@@ -338,11 +338,11 @@ test "in storms, urgent proposals go first, and give way to possible winners" {
         :chose(reports, choice) = step.action else continue
         has_urgent = fast_values(reports).any(value => scenario.proposals[value].is_urgent)
         gave_way = has_urgent and not scenario.proposals[choice.value].is_urgent
-        if gave_way or choice.reason is :urgent { reasons.push(choice.reason) }
+        if gave_way or choice.reason is :free(:urgent) { reasons.push(choice.reason) }
       }
     }
   }
 
-  expect reasons.has(:urgent) and reasons.has(:could_have_won)
-  expect not reasons.has(:free)
+  expect reasons.has(:free(:urgent)) and reasons.has(:could_have_won)
+  expect not reasons.has(:free(:most_votes)) and not reasons.has(:free(:prompted))
 }
