@@ -7,7 +7,7 @@ import ./messages { Value, Vote }
 import ./outcome { Outcome, Run, Win }
 import ./pacing
 import ./placement { none_is_decided_twice, only_losers_move, wins_are_real }
-import ./scenario { Scenario }
+import ./scenario { Scenario, Waits }
 import ./slot { ClientId }
 
 type Timer = start(Value) | timeout(Attempt)
@@ -15,8 +15,7 @@ data Attempt { value: Value, slot: SlotId, since: Duration }
 
 type FastRun {
   scenario: read Scenario,
-  timeout: Duration,  // This and the patience are the scenario's, worked out once for the run.
-  patience: Duration,
+  waits: Waits,
   cluster: Cluster<Timer>,
   clients: List<Client>,
   latest_slots: Map<Value, SlotId> = Map(),  // of the proposals that have started
@@ -40,8 +39,7 @@ pub fn run(scenario: Scenario, mode: RecoveryMode, take rng: random.Rng) -> Run 
 
   var world = FastRun {
     scenario,
-    timeout: scenario.timeout(),
-    patience: scenario.patience(),
+    waits: scenario.waits(),
     cluster: Cluster(scenario, mode, rng),
     clients: List.filled(scenario.clients.size, Client()),
     outcomes: List.filled(scenario.proposals.size, Outcome {}),
@@ -85,7 +83,7 @@ fn FastRun.propose(edit self, value: Value) {
 fn FastRun.ask_voters(edit self, attempt: Attempt) {
   client = @scenario.proposals[attempt.value].client
   @cluster.send_to_voters(attempt.slot, :propose(attempt.value), :client(client))
-  timeout = pacing.next_timeout(@timeout, @cluster.now() - attempt.since)
+  timeout = pacing.next_timeout(@waits.timeout, @cluster.now() - attempt.since)
   @cluster.schedule(@cluster.now() + timeout, :timeout(attempt))
 }
 
@@ -93,7 +91,7 @@ fn FastRun.time_out(edit self, attempt: Attempt) {
   client = @scenario.proposals[attempt.value].client
   if not @clients[client].is_waiting_on(attempt.slot) { return }
 
-  if @cluster.now() - attempt.since >= @patience {
+  if @cluster.now() - attempt.since >= @waits.patience {
     @clients[client].give_up(attempt.slot)
   } else {
     @ask_voters(attempt)

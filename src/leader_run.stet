@@ -10,15 +10,14 @@ import ./outcome { Outcome, Run, Win }
 import ./pacing
 import ./placement { none_is_decided_twice, only_losers_move, wins_are_real }
 import ./quorums { Quorums }
-import ./scenario { Scenario }
+import ./scenario { Scenario, Waits }
 import ./slot { ClientId, Slot }
 
 type Event = start(Value) | timeout(Value) | reaches_leader(Value)
 
 type LeaderRun {
   scenario: read Scenario,
-  timeout: Duration,  // This and the patience are the scenario's, worked out once for the run.
-  patience: Duration,
+  waits: Waits,
   cluster: Cluster<Event>,
   waiting: Set<Value> = Set(),
   assigned: Map<Value, SlotId> = Map(),  // This survives the leader's crashes.
@@ -34,8 +33,7 @@ pub fn run(scenario: Scenario, take rng: random.Rng) -> Run {
   with_majority = Scenario { ..scenario, quorums: Quorums.usual(scenario.voters.size) }
   var world = LeaderRun {
     scenario,
-    timeout: scenario.timeout(),
-    patience: scenario.patience(),
+    waits: scenario.waits(),
     cluster: Cluster(with_majority, :classic, rng),
     outcomes: List.filled(scenario.proposals.size, Outcome {}),
   }
@@ -62,12 +60,12 @@ fn LeaderRun.ask_leader(edit self, value: Value) {
     :coordinator,
     :reaches_leader(value),
   )
-  timeout = pacing.next_timeout(@timeout, @waited(value))
+  timeout = pacing.next_timeout(@waits.timeout, @waited(value))
   @cluster.schedule(@cluster.now() + timeout, :timeout(value))
 }
 
 fn LeaderRun.time_out(edit self, value: Value) {
-  if @waited(value) >= @patience { @waiting.swap_remove(value) }
+  if @waited(value) >= @waits.patience { @waiting.swap_remove(value) }
   if @waiting.has(value) { @ask_leader(value) }
 }
 

@@ -13,7 +13,7 @@ pub fn outcomes(scenario: Scenario, mode: RecoveryMode) -> List<(Outcome, Outcom
     jitter: 0ms,
     loss: 0.0,
     outages: [],
-    given_timeout: scenario.timeout(),  // The default would shrink without the jitter.
+    given_timeout: scenario.waits().timeout,  // The default would shrink without the jitter.
     proposals: [],
   }
 

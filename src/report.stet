@@ -39,7 +39,7 @@ fn setup(scenario: Scenario, recovery: RecoveryMode) -> Text {
   """
     With {voters}, a fast quorum is {quorums.fast} and a classic quorum is {quorums.classic}.
     The coordinator is in {scenario.offices[scenario.coordinator]}, and uses {recovery.name} recovery.
-    Clients time out after {time(scenario.timeout())}.
+    Clients time out after {time(scenario.waits().timeout)}.
 
     """
 }

@@ -9,6 +9,7 @@ const default_patience = 60s
 pub const longest_time = 24h * 365
 
 pub type Patience = Duration where it <= longest_time
+pub type Jitter = Duration where it >= 0ms
 pub type OfficeId = Int
 pub type Probability = F64 where 0.0 <= it <= 1.0
 pub type PerSecond = Decimal(3)
@@ -19,7 +20,7 @@ pub data Proposal { at: Duration, client: ClientId, text: Text, is_urgent: Bool 
 pub data Outage { node: Node, from: Duration, until: Duration? }
 
 // It holds only what the user gave, or a fixed default. What follows from the coordinator's office
-// is never stored, so it can't go stale: see `timeout` and `patience`.
+// is never stored, so it can't go stale: see `waits`.
 pub data Scenario {
   voters: List<Member>,
   clients: List<Member>,
@@ -27,7 +28,7 @@ pub data Scenario {
   quorums: Quorums,
   offices: List<Text>,
   delays: List<List<Duration>>,  // one way, from each office to each
-  jitter: Duration,              // the most that a message may take on top of its delay
+  jitter: Jitter,                // the most that a message may take on top of its delay
   loss: Probability,
   outages: List<Outage>,
   given_timeout: Duration?,
@@ -36,29 +37,35 @@ pub data Scenario {
   rates: Map<ClientId, Rate>,
 }
 
-pub data TimeoutTooShort { shortest: Duration }
-
-// How long a client waits before it asks again, until pacing slows it. By default, it never times
-// out on a fast round that's going well.
-pub fn Scenario.timeout(self) -> Duration { @given_timeout else (@longest_round_trip() + 1ms) }
-
-// How long a client keeps asking about one slot.
-pub fn Scenario.patience(self) -> Duration {
-  @given_patience else max(default_patience, @timeout() * 10)
+pub data Waits {
+  timeout: Duration,   // how long a client waits before it asks again, until pacing slows it
+  patience: Duration,  // how long a client keeps asking about one slot
 }
 
+pub data TimeoutTooShort { shortest: Duration }
+
+// A default goes through every pair of offices, so a run asks for these just once.
+pub fn Scenario.waits(self) -> Waits {
+  // By default, a client never times out on a fast round that's going well.
+  timeout = @given_timeout else (@longest_round_trip() + 1ms)
+  Waits { timeout, patience: @given_patience else max(default_patience, timeout * 10) }
+}
+
+// Only a timeout that was given can be too short, as the default is longer than any round trip.
 pub fn Scenario.check_timeout(self) {
-  claim if succeeds { @timeout() * 100 >= @longest_round_trip() }
-  claim if succeeds { pacing.is_in_range(@timeout(), @patience()) }
+  claim if succeeds { @waits().timeout * 100 >= @longest_round_trip() }
+  claim if succeeds { pacing.is_in_range(@waits().timeout, @waits().patience) }
 
   shortest = pacing.shortest_timeout(@longest_round_trip())
-  if @timeout() < shortest { fail TimeoutTooShort { shortest } }
+  if @given_timeout is some(given) and given < shortest { fail TimeoutTooShort { shortest } }
 }
 
 // A timeout that was given may be too short for the new office.
 pub fn Scenario.with_coordinator_in(self, office: OfficeId) -> Scenario {
-  claim if succeeds { result.timeout() * 100 >= result.longest_round_trip() }
-  claim if succeeds { pacing.is_in_range(result.timeout(), result.patience()) }
+  claim if succeeds { result.waits().timeout * 100 >= result.longest_round_trip() }
+  claim if succeeds {
+    pacing.is_in_range(result.waits().timeout, result.waits().patience)
+  }
 
   moved = Scenario { ..self, coordinator: office }
   moved.check_timeout()
@@ -83,6 +90,8 @@ pub fn Scenario.traffic_round_trip(self) -> Duration {
 
 // Only the delays that messages take count. None goes between two clients, or between two voters.
 fn Scenario.longest_round_trip_for(self, senders: [Member]) -> Duration {
+  claim result >= 0ms
+
   voters = Set.of(@voters.map(voter => voter.office))
   clients = Set.of(senders.map(client => client.office))
   var longest = 0ms

@@ -8,8 +8,8 @@ import ./worlds { collision, error_in, sample, three_offices, two_coasts }
 // What the timeout and the patience go by.
 
 test "the default timeout allows for jitter, and the default patience for the timeout" {
-  expect parse(three_offices + "jitter 2ms").timeout() == 105ms
-  expect parse(three_offices + "timeout 7s").patience() == 70s
+  expect parse(three_offices + "jitter 2ms").waits().timeout == 105ms
+  expect parse(three_offices + "timeout 7s").waits().patience == 70s
 }
 
 // Office 0 is home, and office 1 is a round trip of 20s away.
@@ -24,13 +24,13 @@ test "a default timeout or patience moves with the coordinator, and a given one 
   )
   at_home = parse(remote + lines)
   moved = at_home.with_coordinator_in(1)
-  expect (moved.coordinator, moved.timeout(), moved.patience()) == (1, timeout, patience)
+  expect moved.coordinator == 1 and moved.waits() == Waits { timeout, patience }
   expect moved.with_coordinator_in(0) == at_home
 }
 
 test "a client with no rate counts for the default timeout and the shortest one" {
   text = "voter v a\nclient near a\nclient far b\ncoordinator a\ndelay a b 100ms\nrate near 5\n"
-  expect parse(text).timeout() == 201ms
+  expect parse(text).waits().timeout == 201ms
   expect error_in(text + "timeout 1.999ms").ends_with("it has to be at least 2ms")
 }
 
@@ -62,7 +62,7 @@ test "only the delays that messages take shape the timeout and the report" (seed
   }
 
   settings = Settings { recovery: :classic, seed, samples: 2, shows_slots: true }
-  expect parse(text).timeout() == (2 * longest + 1) * 1ms
+  expect parse(text).waits().timeout == (2 * longest + 1) * 1ms
   expect report.write(parse(stretched), settings) == report.write(parse(text), settings)
 }
 
@@ -123,7 +123,7 @@ test "a timeout is accepted just when 100 of them cover the longest round trip" 
   expect not (offered.contains(".") and offered.ends_with("0ms"))
 
   round_trip = 2 * (delay + jitter)
-  shortest = parse(text + "timeout {offered}").timeout().micros()
+  shortest = parse(text + "timeout {offered}").waits().timeout.micros()
   expect shortest > 0 and 100 * shortest >= round_trip
   expect shortest == 1 or 100 * (shortest - 1) < round_trip
   expect error_in(text + "timeout {in_ms(shortest - 1)}") == message

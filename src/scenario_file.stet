@@ -33,8 +33,10 @@ type Draft {
 }
 
 pub fn parse(text: Str) -> Scenario {
-  claim if succeeds { result.timeout() * 100 >= result.longest_round_trip() }
-  claim if succeeds { pacing.is_in_range(result.timeout(), result.patience()) }
+  claim if succeeds { result.waits().timeout * 100 >= result.longest_round_trip() }
+  claim if succeeds {
+    pacing.is_in_range(result.waits().timeout, result.waits().patience)
+  }
 
   // `lines` doesn't split at a carriage return that's by itself.
   with_line_feeds = text.replace("\r\n", "\n").replace("\r", "\n")

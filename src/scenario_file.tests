@@ -1,6 +1,7 @@
 import random
 import server/scenarios { CommandResult, run_command }
 import ./command { with_tool }
+import ./scenario { Waits }
 import ./worlds { error_in, sample, three_cities }
 
 const nodes = """
@@ -19,12 +20,12 @@ test "settings have defaults" {
   expect scenario.delay(:coordinator, :voter(1)) == 90500us
   expect scenario.delay(:coordinator, :voter(0)) == 0ms
   expect scenario.quorums == Quorums.usual(2)
-  expect (scenario.jitter, scenario.timeout(), scenario.patience()) == (0ms, 182ms, 60s)
+  expect scenario.jitter == 0ms and scenario.waits() == Waits { timeout: 182ms, patience: 60s }
 }
 
 test "settings can be given" {
   scenario = parse(nodes + "jitter 2ms\nloss 25%\ntimeout 1.5s\npatience 9s\ndelay oslo oslo 1ms")
-  expect (scenario.jitter, scenario.timeout(), scenario.patience()) == (2ms, 1500ms, 9s)
+  expect scenario.jitter == 2ms and scenario.waits() == Waits { timeout: 1500ms, patience: 9s }
   expect scenario.loss == 0.25
   expect scenario.delay(:coordinator, :voter(0)) == 1ms
 }

@@ -80,7 +80,7 @@ pub fn is_left_out(scenario: Scenario, office: OfficeId) -> Bool {
   claim if scenario.given_timeout is some(timeout) {
     result == (timeout <= 0ms or timeout * 100 < round_trip)
   } else {
-    round_trip < 0ms or not result
+    not result
   }
 
   _ = scenario.with_coordinator_in(office) catch _ { return true }
