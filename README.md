@@ -1,56 +1,100 @@
 # Fast Votes and Collisions
 
-Would skipping the leader speed up decisions among your offices? This command simulates Fast Paxos
-on your delays and your schedule of proposals. Clients send straight to the voters, and win in one
-round trip if a fast quorum agrees. If the votes split, a coordinator runs a classic round, and the
-losers try another slot. The same schedule is also played through a Multi-Paxos leader, to compare.
+Would skipping the leader speed up decisions among your offices? This command simulates Fast Paxos on
+your delays and your proposals, to help you find out.
+
+Each decision fills a numbered slot. Clients send their proposals straight to the voters, and win a slot
+in one round trip if an enlarged quorum, the fast quorum, agrees. If proposals collide and the votes
+split, a coordinator recovers the slot in a classic round, and the losers try another slot. The command
+also plays the same proposals through a Multi-Paxos leader, and says which way was quicker.
+
+## A first run
+
+A scenario says where the nodes are, how far apart their offices are, and who proposes what. This is the
+whole of scenarios/coasts.txt, in which two clients propose at the same moment:
+
+    voter e1 east
+    voter e2 east
+    voter w1 west
+    voter w2 west
+    client ann east
+    client bob west
+    coordinator hub
+
+    delay east west 30ms
+    delay east hub 10ms
+    delay west hub 40ms
+
+    propose 0ms ann tea
+    propose 0ms bob coffee
+
+Build the command and run it from the project's top folder:
 
     stet build
-    tmp/main scenarios/offices.txt
-    tmp/main scenarios/offices.txt --brief --recovery coordinated --seed 7
+    tmp/main scenarios/coasts.txt
 
-The report shows each slot's votes and the coordinator's reasoning:
+The report first shows each slot's votes and the coordinator's reasoning:
 
-    Slot 1: #3 wins in classic round 1
-      taro proposes #2: deploy v2
-      dara proposes #3: freeze deploys
-      Votes in the fast round, where 4 must agree:
-        3 for #2: oregon, tokyo, mumbai
-        2 for #3: virginia, dublin
+    Slot 0: #1 wins in classic round 1
+      ann proposes #1: tea
+      bob proposes #2: coffee
+      Votes in the fast round, where 3 must agree:
+        2 for #1: e1, e2
+        2 for #2: w1, w2
       ...
-      At 1237.0ms the coordinator picks #3, going by these reports:
-        voted for #3: virginia, dublin
-        voted for #2: oregon
-        not heard from: tokyo, mumbai
-        #3 can have at most 4 of the 4 fast votes needed.
-        #2 can have at most 3 of the 4 fast votes needed.
-        For all that these reports show, #3 could have won the fast round, so it is kept.
+      At 120.0ms the coordinator picks #1, going by these reports:
+        voted for #1: e1, e2
+        voted for #2: w1
+        not heard from: w2
+        #1 can have at most 3 of the 3 fast votes needed.
+        #2 can have at most 2 of the 3 fast votes needed.
+        For all that these reports show, #1 could have won the fast round, so it is kept.
 
 Then it gives the latency of your schedule, of a lone proposal from each client, and of random
-schedules at rising rates. In the sample, skipping the leader stops paying by one proposal a second:
+schedules at rising rates. Here, skipping the leader pays at five proposals a second, and not at ten:
 
-    Per second  Slots split  Slots recovered  Fast mean       p95  Leader mean      p95            Quicker
-    0.05               0.3%             0.3%    150.1ms   191.6ms      159.3ms  215.8ms      fast by 9.2ms
-    ...
-    0.5                1.2%             1.2%    156.2ms   192.3ms      159.3ms  215.6ms      fast by 3.1ms
-    1                  2.2%             2.2%    165.2ms   285.1ms      159.3ms  215.5ms    leader by 5.9ms
-    ...
-    20                73.7%            73.7%    778.7ms  2515.8ms      159.4ms  215.7ms  leader by 619.3ms
+      Per second  Slots split  Slots recovered  Fast mean      p95  Leader mean     p95           Quicker
+      0.2                0.6%             0.6%     61.7ms   60.0ms       80.0ms  80.0ms    fast by 18.3ms
+      ...
+      5                  6.1%             6.1%     77.8ms  220.0ms       80.0ms  80.0ms     fast by 2.2ms
+      10                12.5%            12.5%     96.2ms  220.0ms       80.0ms  80.0ms  leader by 16.2ms
+      ...
 
-A slot counts as split if the fast round had votes for two or more proposals, and none of them got a
-fast quorum. That goes by the votes that were cast, whoever heard them, and whether or not recovery
-followed. A slot counts as recovered if the coordinator opened a classic round, after a split or a
-timeout. So if many more slots are recovered than split, look to the timeout or the loss, and not to
-contention.
+## Writing a scenario
 
-The means leave out any proposal that either way gave up on. So where the two gave up on different
-numbers, the verdict names the one that gave up on fewer, in place of the quicker one. That's
-`Fewer given up: leader.` after the schedule's means, and `fewer given up: leader` in a row.
+A scenario has one statement on each line, and a line that begins with `#` is a comment. A time
+looks like `38ms` or `1.5s`. Declare a node above the lines that name it. A line ends at a line feed,
+a carriage return, or a carriage return and then a line feed, which count as one. A refusal's line
+number counts them all.
 
-The rising rates run from about one proposal in 100 round trips to about five in each. That's the longest
-round trip, and one under 0.05ms counts as 0.05ms, so they never pass 100,000 per second. If there are
-`rate` lines, clients without one don't count towards that round trip, in a report or a plan. They still
-count for the default timeout and the shortest that's accepted.
+For a larger scenario, with five offices, see scenarios/offices.txt. This page calls it the sample.
+
+| Line | Meaning |
+|-|-|
+| `voter NAME OFFICE` | A voter. At least one is needed. |
+| `client NAME OFFICE` | A client. At least one is needed. |
+| `coordinator OFFICE` | Where the coordinator is, and the leader that it's compared with. |
+| `delay OFFICE OFFICE TIME` | The one-way delay, needed for each pair. Within an office, it's 0ms unless given. |
+| `propose TIME CLIENT VALUE` | A proposal. The value is the rest of the line. |
+| `urgent TIME CLIENT VALUE` | An [urgent proposal](#urgent-proposals). Both kinds are numbered together, in the order of their lines. |
+| `rate CLIENT NUMBER` | A client's proposals per second, from 0.001 to 100000 with up to three decimals. If there are rates, random schedules draw clients in proportion to them, and never one without. |
+| `quorums fast SIZE classic SIZE` | By default, classic is a majority, and fast is the smallest safe size beside it. |
+| `jitter TIME` | Each message takes up to this much longer. |
+| `loss PERCENT` | The share of messages that are lost, such as `2%`. |
+| `down NAME from TIME [until TIME]` | An outage of a voter, or of `coordinator`. |
+| `timeout TIME` | How often a waiting client asks again, and calls on the coordinator. By default, 1ms over the longest round trip between nodes of different kinds. |
+| `patience TIME` | How long a client waits on one slot before it gives up. By default, 60s or 10 timeouts, whichever is longer. |
+
+A client that has waited long asks less often. Each time that it asks, its next timeout comes after
+the scenario's timeout, or after a hundredth of the time that it has waited (rounded down to whole
+microseconds), whichever is longer. Without a leader, that's the time on this slot, so a loser starts
+afresh. Through a leader, it's the time on the whole proposal.
+
+A timeout under a hundredth of the longest round trip is refused. That's the round trip that the
+default timeout uses, jitter included. The message gives the shortest timeout that would be accepted,
+which is `2.28ms` for the sample.
+
+## Options
 
 | Option | Effect |
 |-|-|
@@ -61,8 +105,26 @@ count for the default timeout and the shortest that's accepted.
 | `--seed N` | Picks the jitter, the losses and the random schedules. |
 | `--survive N` | With `--plan`, keeps only setups whose classic quorum can be met with N voters down. The default is the most that a majority survives, and more is refused. |
 
-With no file, it reads standard input. It exits with 1 if the scenario or the plan is refused, 2 for a
-wrong option or an unreadable file, and 3 if the report can't be written.
+With no file, the command reads standard input. It exits with 1 if the scenario or the plan is refused,
+2 for a wrong option or an unreadable file, and 3 if the report can't be written.
+
+## Reading the figures
+
+A slot counts as split if the fast round had votes for two or more proposals, and none of them got a
+fast quorum. That goes by the votes that were cast, whoever heard them, and whether or not recovery
+followed. A slot counts as recovered if the coordinator opened a classic round, after a split or a
+timeout. So if many more slots are recovered than split, look to the timeout or the loss, and not to
+contention.
+
+The p95 is the shortest time that covers 95% of the proposals. The means and the p95s leave out any
+proposal that either way gave up on, and a note says so. Where the two gave up on different numbers, the
+verdict names the one that gave up on fewer, in place of the quicker one. That's
+`Fewer given up: leader.` after the schedule's means, and `fewer given up: leader` in a row.
+
+The rising rates run from about one proposal in 100 round trips to about five in each. That's the longest
+round trip, and one under 0.05ms counts as 0.05ms, so they never pass 100,000 per second. If there are
+`rate` lines, clients without one don't count towards that round trip, in a report or a plan. They still
+count for the default timeout and the shortest that's accepted.
 
 ## Urgent proposals
 
@@ -98,7 +160,8 @@ The report tries one setup. A plan tries them all on your own traffic, which `ra
     rate taro 0.25
     rate mira 0.1
 
-With those, `tmp/main scenarios/traffic.txt --plan` prints:
+The file scenarios/traffic.txt is the sample with those in place of its schedule.
+`tmp/main scenarios/traffic.txt --plan` prints:
 
     Setups for 1,000 proposals at 0.5 per second, best first:
       Setup                                                    Gave up     Mean      p95
@@ -139,156 +202,50 @@ Each setup is a run of its own. The plan above takes under a second, and about a
 `--samples 100000`. Rates so high that all the proposals are in flight together take ten times as long
 or more at that size.
 
-## Scenarios
+## Limits
 
-A scenario has one statement on each line, and a line that begins with `#` is a comment. A time
-looks like `38ms` or `1.5s`. Declare a node above the lines that name it. A line ends at a line feed,
-a carriage return, or a carriage return and then a line feed, which count as one. A refusal's line
-number counts them all.
+- Latency ignores the order of the slots. A client's later proposal can take an earlier slot, and a
+  system that applies slots in order would wait longer than the report says.
+- A close verdict can turn with the seed, so try a few. With the rates in scenarios/traffic.txt doubled,
+  a plan says fast for 6 of the seeds from 1 to 20.
+- Many samples take time and memory. The sample's report with `--samples 100000` takes about half a
+  minute and 0.8GB.
+- An urgent proposal can keep losing for as long as a nearer client stays busy.
 
-| Line | Meaning |
-|-|-|
-| `voter NAME OFFICE` | A voter. At least one is needed. |
-| `client NAME OFFICE` | A client. At least one is needed. |
-| `coordinator OFFICE` | Where the coordinator is, and the leader that it's compared with. |
-| `delay OFFICE OFFICE TIME` | The one-way delay, needed for each pair. Within an office, it's 0ms unless given. |
-| `propose TIME CLIENT VALUE` | A proposal. The value is the rest of the line. |
-| `urgent TIME CLIENT VALUE` | An [urgent proposal](#urgent-proposals). Both kinds are numbered together, in the order of their lines. |
-| `rate CLIENT NUMBER` | A client's proposals per second, from 0.001 to 100000 with up to three decimals. If there are rates, random schedules draw clients in proportion to them, and never one without. |
-| `quorums fast SIZE classic SIZE` | By default, classic is a majority, and fast is the smallest safe size beside it. |
-| `jitter TIME` | Each message takes up to this much longer. |
-| `loss PERCENT` | The share of messages that are lost, such as `2%`. |
-| `down NAME from TIME [until TIME]` | An outage of a voter, or of `coordinator`. |
-| `timeout TIME` | How often a waiting client asks again, and calls on the coordinator. By default, 1ms over the longest round trip between nodes of different kinds. |
-| `patience TIME` | How long a client waits on one slot before it gives up. By default, 60s or 10 timeouts, whichever is longer. |
+## What's proved and what's only tested
 
-A client that has waited long asks less often. Each time that it asks, its next timeout comes after
-the scenario's timeout, or after a hundredth of the time that it has waited (rounded down to whole
-microseconds), whichever is longer. Without a leader, that's the time on this slot, so a loser starts
-afresh. Through a leader, it's the time on the whole proposal.
+The three rules of SPEC.md are proved of the code that the simulation runs:
 
-A timeout under a hundredth of the longest round trip is refused. That's the round trip that the
-default timeout uses, jitter included. The message gives the shortest timeout that would be accepted,
-which is `2.28ms` for the sample.
+1. **Each slot decides at most one value.** That value was proposed for it, and no node learns another.
+2. **Recovery always keeps a value that could have won the fast round.** It never asks for another value
+   while one has won that round, or still could.
+3. **Quorum sizes are refused unless any two fast quorums and any classic quorum must share a voter.**
+   They're accepted exactly when neither exceeds the voters, 2 × fast + classic > 2 × voters, and classic
+   is a majority.
 
-## What's proved
+These hold for any number of voters, however messages are delayed, reordered, repeated or lost, whenever
+the coordinator crashes, and whichever proposals are urgent. They assume that a voter never forgets a
+vote or a promise, and that the coordinator never forgets a slot's round number.
 
-These hold for any number of voters, however messages are delayed, reordered, repeated or lost,
-whenever the coordinator crashes, and whichever proposals are urgent. They assume that a voter never
-forgets a vote or a promise, and that the coordinator never forgets a slot's round number. They're claims
-about the code that the simulation runs: see src/slot.stet and src/quorums.stet, and src/safety.stet for
-the argument.
+Parts of the rest are proved too. `stet prove --list-claims` gives the exact claims.
 
-- Each slot decides at most one value, and that value was proposed for it.
-- Any decision that a client or the coordinator learns had a quorum of votes.
-- Recovery never asks for another value while one has won the fast round, or still could.
-- With quorum sizes that are accepted, any two fast quorums and any classic quorum share a voter.
-  Sizes are accepted exactly when neither exceeds the voters, 2 × fast + classic > 2 × voters, and
-  classic is a majority.
+| Subject | What's proved | What's only tested |
+|-|-|-|
+| A run | No proposal is decided in two slots, and a client only counts a real win. | Every proposal wins in the end, if outages end and its client is patient enough. |
+| Recovery's pick | Given the voters' reports, urgency changes a pick only where any value is safe. There the most votes win, among the urgent proposals if any has a vote. | The coordinator passes on the right reports and urgent proposals, and follows the pick. |
+| Waiting | No accepted timeout is under a hundredth of the longest round trip. The rule for asking again allows at most 3,000 timeouts in one wait. | That round trip is found correctly, and clients follow the rule. |
+| A slot's story | The list of votes, the winner and whether the slot split all match the votes that were cast. | The printed story matches those, and its reasoning is true. |
+| Latency | Given how each proposal fared, the means and the p95s are right, and no verdict favors the way that gave up on more. | Each proposal's latency is right, and so is the gap that a verdict gives. |
+| A plan | It has every allowed setup exactly once, best first. The two that it compares are the best of their kinds. | Every setup plays the same traffic, and each row comes from the right run. |
+| Random schedules | If there are rates, a client without one is never drawn. No rising rate is over 100,000 per second. | Clients are drawn in proportion to their rates, and the rising rates span their range. |
 
-These hold of the rule that picks a value in recovery: see src/recovery.stet. The rule goes only by the
-voters' reports that it's given. That the coordinator gives it the right reports and urgent proposals,
-and follows its pick, is only tested, though the rules above hold either way.
+Everything else is only tested. That includes the rest of reading a scenario, the network's timing, all
+of the printed text, and that the same scenario and options give the same report. Many of the tests play
+random faulty networks, and the scripts in test/ run large scenarios through the built command.
 
-- If the reports show votes in earlier classic rounds, it picks the value of the latest.
-- Otherwise, if they leave room for a value to have won the fast round, it picks that one.
-- Otherwise any value is safe, and it picks the urgent one with the most reported votes. If no urgent one
-  has any, it picks the value with the most. A tie goes to the first voter's.
-- Urgency changes a pick only in that last case, and only if an urgent one has a reported vote. It's
-  recorded as the reason exactly when it changed the pick.
-
-These hold for a whole run, with or without a leader, even where clients give up or slots stay
-undecided. See `run` in src/fast_run.stet and src/leader_run.stet, and src/placement.stet for the
-argument.
-
-- No proposal is decided in two slots.
-- A client only counts a win if a quorum voted for its proposal, in one round of that slot.
-
-These hold of the rule for when a waiting client asks again, in a report and in every office of a plan:
-see src/pacing.stet, `parse` in src/scenario_file.stet, and `with_coordinator_in` in src/scenario.stet.
-That clients follow the rule is only tested. So is finding the longest round trip, here and for plans.
-
-- In any scenario that's accepted, the rule allows at most 3,000 timeouts on one slot, or on one
-  proposal through a leader. That doesn't limit how many slots a proposal can lose.
-- It uses the scenario's timeout until a client has waited longer than 100 of them.
-- No scenario is accepted with a timeout under a hundredth of the longest round trip.
-
-These hold of the facts that the report is written from: see the end of src/slot.stet, and
-src/latency.stet. The proofs stop there, so turning them into text is only tested.
-
-- A slot's list of votes has all that were cast and no others, each once and with just the voters
-  that cast it.
-- A slot is undecided exactly when no round had a quorum for one value. Otherwise its winner is the
-  value of the earliest round that had one.
-- A slot is split exactly when two or more proposals had fast votes, and none had a fast quorum.
-- Given each proposal's latency, the mean (in whole microseconds) and the p95 (the shortest time that
-  covers 95%) are right. They cover just the proposals that won both ways, and the rest are counted.
-- Given two runs, or two rows of a plan, the verdict never favors the way that gave up on more proposals.
-  If the numbers differ, any verdict names the way that gave up on fewer.
-
-These hold of a plan before it's turned into text: see src/plan.stet and src/setups.stet, `score` in
-src/latency.stet, and `random_schedule` in src/contention.stet. That each row's figures come from the
-right run is only tested.
-
-- A plan has every allowed setup exactly once, and no other. None has quorums that would be refused.
-- Each setup's classic quorum can be met with `--survive` voters down. Its fast quorum may not be.
-- An office gets no setups only if the scenario gives a timeout, and that's under a hundredth of the
-  longest round trip with the coordinator there.
-- The setups are best first, ties included, and the two that are compared are the best of their kinds.
-- Given how each proposal fared, a row's count of those given up, its mean and its p95 are right.
-- Given the traffic of a plan with rates, it counts as later just the outages that begin after every
-  proposal is sent.
-- A plan for an accepted scenario is refused exactly when there's no traffic, or `--survive` is half of
-  the voters or more.
-- If there are rates, a random schedule never draws a client without one.
-
-This holds of the rising rates that are chosen for a round trip: see `mean_gaps` in src/contention.stet.
-Finding that round trip is only tested, and so is that the rates span their whole range.
-
-- None is over 100,000 per second, or under one proposal in 100 round trips, where a round trip counts as
-  at least 0.05ms.
-
-## What's checked as it runs
-
-The proofs rely on two things about the simulator. If either failed, the command would panic and
-print no report.
-
-- The network only delivers messages that were sent. That's checked on every delivery.
-- With no leader, the schedule starts each proposal only once. That's checked at every start.
-
-Each message is also checked to be going to a kind of node that acts on it.
-
-## What's only tested
-
-- Every proposal wins in the end, and its client finds out, if outages end and it's patient enough.
-- A node learns a decision as soon as it has had a quorum's votes.
-- A crash makes the coordinator forget all but its round numbers. It can still tell an urgent proposal.
-- A proposal is urgent in every slot that it tries, and random schedules have no urgent proposals.
-- Marking proposals urgent changes nothing through a leader. On random faulty networks, the leader's
-  whole run is compared with and without the marks.
-- Each proposal's latency, and its count of lost slots. Lone proposals are compared with sums of
-  delays on random networks, and the rising rates with figures worked out from the jitter and loss.
-- Each table comes from the right runs, with the options that were given, and has each figure in the
-  right row and column.
-- Where both ways gave up on as many, the verdict is the difference of their means as they're printed.
-- The split slots are counted correctly, from each row's run without a leader.
-- The report's words. On random faulty networks, each slot's votes and winner are read back from the
-  text and compared with the messages that were sent. So is each recovery, and every sentence of its
-  reasoning is held to the reports above it.
-- Every setup in a plan plays the same proposals with the same seed. On random faulty networks, each
-  proposal's fate is compared with a run of the scenario's text, rewritten to that setup. The plan's
-  table of rising rates is compared in the same way.
-- Random schedules share their proposals in proportion to the rates, and a plan's keeps to their sum.
-- Where there are rates, a client without one doesn't change which rates the table tries for a given
-  coordinator. On random networks, the rates are compared with and without those clients.
-- A plan's words, including its lines for the offices that were left out and for later outages.
-- The same scenario and options give the same report.
-- A scenario reads the same whichever line endings it has.
-- Reading scenarios, and the network's timing. The timeout that a refusal offers is the shortest that's
-  accepted.
-- Schedules with tens of thousands of proposals and outages take seconds, and so does the sample with a
-  year's wait for the coordinator. So do plans for 50 offices, 25 voters or 30 busy clients.
-  slow/largest_plan.sh, which is run by hand, plans 100,000 proposals.
+The proofs rely on two things that are checked as the command runs: the network only delivers messages
+that were sent, and a run without a leader starts each proposal only once. If either failed, the command
+would panic and print no report.
 
 ## The code
 
@@ -297,9 +254,17 @@ Each message is also checked to be going to a kind of node that acts on it.
 | messages, quorums, voter, learner, recovery, coordinator, client | The rules that each node follows. |
 | slot, safety, safety_lemmas | One slot's nodes together, and the proof that they agree. |
 | pacing | How often a waiting client asks, and the proof that it times out at most 3,000 times. |
-| scenario, scenario_file | The input. |
+| scenario, scenario_file | The input, and the timeout and patience that follow from it. |
+| traffic | The schedule that a run plays, and the random numbers that go with it. |
 | network, downtime, cluster, fast_run, leader_run, outcome | The simulation. |
 | placement | The proof that no proposal is decided in two slots. |
-| latency, contention | The measurements. |
+| latency, lone, contention | The means and verdicts, the lone proposals and the rising rates. |
 | setups, plan | The setups that a plan tries, and their ranking. |
 | main, report, slot_report, latency_report, plan_report, wording | The command and what it prints. |
+
+A rule's tests are beside its module, including those that run the whole command. The verdicts' are in
+latency_report.tests. urgent.tests follows urgent proposals through the command, whole_reports.tests has
+reports to the letter, and the shared helpers are in command.tests and worlds.tests.
+
+Run `stet prove --thorough` and `stet test --thorough --scripts` to check a change.
+slow/largest_plan.sh, which plans 100,000 proposals, is run by hand.
